@@ -1,0 +1,91 @@
+// Vehicles' serial numbers, and the ranges of them that a replacement is meant for.
+
+// FJ40-041200 is number 41200 in the series "FJ40". A plain number's series is "".
+pub data Serial { series: Text, number: Int }
+
+// Both ends are included, and an end that's none is open.
+pub type Range = every_vehicle | within(series: Text, first: Int?, last: Int?)
+
+pub type Fit = inside | outside | unknown
+
+pub table RangeProblem | message: Str {
+  unreadable           | "a serial number should look like 41200 or FJ40-41200"
+  mixed_series         | "first_serial and last_serial are in different series"
+  backward             | "first_serial is after last_serial"
+}
+
+const separators = ascii_set("-/ ")
+
+pub fn parse(text: Str) -> Serial? {
+  if not text.bytes.all(b => b.is_letter() or b.is_digit() or separators.has(b)) { return none }
+
+  start = if text.bytes.find_last_where(b => not b.is_digit()) is some(at) { at + 1 } else { 0 }
+  prefix = text[..start]
+
+  // Without this, "41 200" would be read as number 200 in the series "41".
+  if not prefix.is_empty() and not prefix.bytes.any(b => b.is_letter()) { return none }
+
+  number = try text[start..].parse_digits(10)
+  Serial { series: prefix.trim_chars(separators).upper_ascii(), number }
+}
+
+fn parse_end(text: Str) -> Serial? {
+  if text.is_empty() { return none }
+  serial = parse(text) else fail RangeProblem.unreadable
+  serial
+}
+
+// Reads a range from its two ends. An empty end is open.
+pub fn parse_range(first_text: Str, last_text: Str) -> Range {
+  first = parse_end(first_text)
+  last = parse_end(last_text)
+  if first is some(low) and last is some(high) {
+    if low.series != high.series { fail RangeProblem.mixed_series }
+    if low.number > high.number { fail RangeProblem.backward }
+  }
+
+  either = first else last else return :every_vehicle
+  :within(either.series, first?.number, last?.number)
+}
+
+// The spec's "within its stated serial range". A vehicle whose serial is none could be any vehicle.
+pub spec fn is_within(serial: Serial?, range: Range) -> Bool {
+  :within(series, first, last) = range else return true
+  vehicle = serial else return false
+  vehicle.series == series
+    and (if first is some(low) { low <= vehicle.number } else { true })
+    and (if last is some(high) { vehicle.number <= high } else { true })
+}
+
+pub fn Range.fit(self, serial: Serial?) -> Fit {
+  claim (result == :inside) == is_within(serial, self)
+
+  // A replacement is never ruled out by a serial number that nobody knows.
+  claim (result == :unknown) == (serial is none and self is :within(_, _, _))
+
+  :within(series, first, last) = self else return :inside
+  vehicle = serial else return :unknown
+  is_early = first is some(low) and vehicle.number < low
+  is_late = last is some(high) and vehicle.number > high
+  if vehicle.series != series or is_early or is_late { :outside } else { :inside }
+}
+
+fn write(series: Str, number: Int) -> Text {
+  if series.is_empty() { "{number}" } else { "{series}-{number}" }
+}
+
+pub Serial is Shown {
+  fn text(self) -> Text { write(@series, @number) }
+}
+
+pub Range is Shown {
+  fn text(self) -> Text {
+    :within(series, first, last) = self else return "all serials"
+    match (first, last) {
+      (some(low), some(high)) => "serials {write(series, low)} to {write(series, high)}"
+      (some(low), none) => "serials from {write(series, low)}"
+      (none, some(high)) => "serials up to {write(series, high)}"
+      (none, none) => "all {series} serials"
+    }
+  }
+}

@@ -1,0 +1,41 @@
+test "a serial is a number, with or without a series before it" {
+  expect parse("41200") == Serial { series: "", number: 41200 }
+  expect parse(each("FJ40-41200", "fj40 041200", "FJ40/41200"))
+    == Serial { series: "FJ40", number: 41200 }
+  expect parse("A17") == Serial { series: "A", number: 17 }
+}
+
+test "a serial that could be misread is refused" {
+  expect parse(each("", "?", "41,200", "41 200", "-5", "4.12E+04", "24100001A", "É5")) is none
+  expect parse("9223372036854775808") is none
+}
+
+test "a range includes both of its ends, and compares numbers and not text" {
+  range = parse_range("90", "1000")
+  expect range.fit(parse(each("90", "200", "1000"))) == :inside
+  expect range.fit(parse(each("89", "1001", "9000", "FJ40-200"))) == :outside
+  expect range.fit(none) == :unknown
+}
+
+test "an empty end is open" {
+  expect parse_range("FJ40-90", "").fit(parse("FJ40-999999")) == :inside
+  expect parse_range("FJ40-90", "").fit(parse("FJ45-999999")) == :outside
+  expect parse_range("", "90").fit(parse("0")) == :inside
+  expect parse_range("", "").fit(parse(each("?", "7", "FJ40-7"))) == :inside
+}
+
+test "a range that makes no sense is refused" {
+  expect parse_range("9", "8") fails :backward
+  expect parse_range("FJ40-1", "900") fails :mixed_series
+  expect parse_range("", "late") fails :unreadable
+}
+
+test "a range is described in words" {
+  expect parse_range("fj40 01", "fj40 09").text() == "serials FJ40-1 to FJ40-9"
+  expect parse_range("5", "").text() == "serials from 5"
+  expect parse_range("", "5").text() == "serials up to 5"
+}
+
+test "a serial reads back as it's written" (text: Text) {
+  if parse(text) is some(serial) { expect parse(serial.text()) == serial }
+}
