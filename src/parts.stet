@@ -1,0 +1,69 @@
+// Part numbers and quantities, which job lists and the supplier's table write in the same way.
+
+// In upper case, with one space between its words.
+pub type PartNumber = Text
+
+pub type Quantity = Int where it >= 1
+pub data Item { part: PartNumber, quantity: Quantity }
+
+// Parts that go together, as in "A + 2 x B".
+pub type Bundle = Map<PartNumber, Quantity>
+
+pub table ItemProblem | message: Str {
+  bad_quantity        | "a quantity should be a whole number from 1, as in 2 x AB-123"
+  bad_number          | "a part number should be plain ASCII, with no plus, comma or semicolon"
+  no_number           | "a part number is missing"
+  repeated            | "a part is named twice, where one quantity would do"
+}
+
+fn parse_quantity(text: Str) -> Quantity {
+  number = text.parse_digits(10) else fail ItemProblem.bad_quantity
+  Quantity.of(number) else fail ItemProblem.bad_quantity
+}
+
+// Commas and semicolons are refused so that a list of parts is never taken for one number.
+fn join_number(words: [Str]) -> PartNumber {
+  number = words.join(" ")
+  if number.is_empty() { fail ItemProblem.no_number }
+  if not number.bytes.all(b => b is ' '..='~' and b is not '+' | ',' | ';') {
+    fail ItemProblem.bad_number
+  }
+
+  number
+}
+
+// Reads "AB-123", "2 x AB-123" or "2x AB-123".
+pub fn parse_item(text: Str) -> Item {
+  upper = text.upper_ascii()
+  words = upper.words().list()
+  if words is [count, "X", ..] {
+    return Item { quantity: parse_quantity(count), part: join_number(words[2..]) }
+  }
+
+  if words is [first, _, ..]
+      and first.strip_suffix("X") is some(count)
+      and count.bytes.all(b => b.is_digit()) {
+    return Item { quantity: parse_quantity(count), part: join_number(words[1..]) }
+  }
+
+  Item { quantity: 1, part: join_number(words) }
+}
+
+// Reads items with a plus between them. A blank text is an empty bundle.
+pub fn parse_bundle(text: Str) -> Bundle {
+  var bundle: Bundle = Map()
+  if text.is_blank() { return bundle }
+  for piece in text.split('+') {
+    item = parse_item(piece)
+    if bundle.has(item.part) { fail ItemProblem.repeated }
+    bundle[item.part] = item.quantity
+  }
+
+  bundle
+}
+
+pub fn amount(bundle: Bundle, part: Str) -> Int {
+  claim result == if bundle.has(part) { bundle[part] } else { 0 }
+
+  bundle.get(part) else 0
+}
