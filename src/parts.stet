@@ -16,7 +16,7 @@ pub table ItemProblem | message: Str {
   repeated            | "a part is named twice, where one quantity would do"
 }
 
-fn parse_quantity(text: Str) -> Quantity {
+pub fn parse_quantity(text: Str) -> Quantity {
   number = text.parse_digits(10) else fail ItemProblem.bad_quantity
   Quantity.of(number) else fail ItemProblem.bad_quantity
 }

@@ -1,0 +1,150 @@
+// The supplier's table: which numbers are on sale, and what replaces the old ones.
+import csv
+import ./parts { Bundle, PartNumber, Quantity }
+import ./serials { Range, Serial }
+
+// A row that replaces parts. It's a kit if it takes more than one piece.
+pub data Replacement {
+  line: Int,
+  old_parts: Bundle,
+  new_parts: Bundle,
+  companions: Bundle,
+  serials: Range,
+  is_unsure: Bool,
+  note: Text,
+}
+
+// A row that puts a part on sale.
+pub data Listing { line: Int, pack_size: Quantity, note: Text }
+
+pub type Catalog {
+  pub readonly on_sale: Map<PartNumber, Listing> = Map(),
+  by_old_part: Map<PartNumber, List<Frozen<Replacement>>> = Map(),
+  known_series: Set<Text> = Set(),
+}
+
+pub data Mistake { line: Int, message: Text }
+pub data BadTable { mistakes: List<Mistake> }
+
+// All of them have to be there, or a misspelled heading would drop every adapter or serial range.
+const columns: List<Text> = [
+  "part", "replaced_by", "needs", "first_serial", "last_serial", "pack", "unsure", "note",
+]
+
+// The rows that replace this part, alone or in a kit, for any vehicle and in the table's order.
+pub fn Catalog.rows_replacing(self, part: Str) -> [Frozen<Replacement>] {
+  from self
+
+  if @by_old_part.get(part) is some(rows) { rows } else { [] }
+}
+
+// A serial from a series that the table never mentions may be mistyped, or be written another way.
+// It would fall outside every range, and so leave parts unreplaced without a warning.
+pub fn Catalog.can_place(self, serial: Serial) -> Bool { @known_series.has(serial.series) }
+
+fn cell(row: csv.Reader, column: Str) -> Str {
+  from row
+
+  (row.get(column) else panic("the headings were checked")).trim()
+}
+
+fn mistake(row: csv.Reader, message: Str) -> Mistake { Mistake { line: row.line, message } }
+
+fn bundle_in(row: csv.Reader, column: Str) -> Bundle {
+  parts.parse_bundle(cell(row, column)) catch e { fail mistake(row, "{column}: {e.message}") }
+}
+
+fn read_replacement(row: csv.Reader) -> Replacement {
+  if not cell(row, "pack").is_empty() {
+    fail mistake(row, "a row has either replaced_by or pack, so give the pack size its own row")
+  }
+
+  range = serials.parse_range(cell(row, "first_serial"), cell(row, "last_serial")) catch e {
+    fail mistake(row, e.message)
+  }
+
+  Replacement {
+    line: row.line,
+    old_parts: bundle_in(row, "part"),
+    new_parts: bundle_in(row, "replaced_by"),
+    companions: bundle_in(row, "needs"),
+    serials: range,
+    is_unsure: read_unsure(row),
+    note: cell(row, "note"),
+  }
+}
+
+fn read_unsure(row: csv.Reader) -> Bool {
+  match cell(row, "unsure").lower_ascii() {
+    "yes" => true
+    "no" | "" => false
+    else => fail mistake(row, "unsure should be yes, no or empty")
+  }
+}
+
+fn read_listing(row: csv.Reader) -> Listing {
+  if cell(row, "pack").is_empty() { fail mistake(row, "a row needs either replaced_by or pack") }
+  has_conditions = ["needs", "first_serial", "last_serial"].any(name => cell(row, name) != "")
+  if has_conditions or read_unsure(row) {
+    fail mistake(row, "only a replacement can have needs or serials, or be unsure")
+  }
+
+  pack_size = parts.parse_quantity(cell(row, "pack")) catch _ {
+    fail mistake(row, "pack should be a whole number from 1")
+  }
+
+  Listing { line: row.line, pack_size, note: cell(row, "note") }
+}
+
+fn Catalog.add_replacement(edit self, take replacement: Replacement) {
+  if replacement.serials is :within(series, _, _) { @known_series.add(series) }
+  row = Frozen.of(replacement)
+  for part, _ in row.old_parts { @by_old_part.get_or_insert(part, []).push(row) }
+}
+
+fn Catalog.add_listing(edit self, row: csv.Reader) {
+  listing = read_listing(row)
+  named = bundle_in(row, "part")
+  if named.values() != [1] {
+    fail mistake(row, "a row with a pack size names just one part")
+  }
+
+  first = @on_sale.get_or_insert(named.key_at(0), listing)
+  if first.pack_size != listing.pack_size {
+    fail mistake(row, "line {first.line} gives this part another pack size")
+  }
+}
+
+fn Catalog.add_row(edit self, row: csv.Reader) {
+  if row.row.all(text => text.is_blank()) { return }
+  if cell(row, "part").is_empty() { fail mistake(row, "part is empty") }
+  if cell(row, "replaced_by").is_empty() {
+    @add_listing(row)
+  } else {
+    @add_replacement(read_replacement(row))
+  }
+}
+
+// Fails with every mistake that it finds. A table is never used in part, since a row that was left
+// out could be the one that stops a wrong order.
+pub fn parse(text: Str) -> Catalog {
+  var catalog = Catalog {}, mistakes = List<Mistake>()
+  {
+    var row = csv.named_reader(text, ',')
+    row.rename_columns(name => name.trim().lower_ascii())
+    missing = columns.filter(name => not row.names.has(name))
+    if not missing.is_empty() {
+      fail BadTable { mistakes: [mistake(row, "the headings lack {missing.join(", ")}")] }
+    }
+
+    while row.next() {
+      catalog.add_row(row) catch e { mistakes.push(e) }
+    }
+  } catch csv.ParseError(e) {
+    mistakes.push(Mistake { line: e.line, message: "{e.kind.message()}" })
+  }
+
+  if not mistakes.is_empty() { fail BadTable { mistakes } }
+
+  catalog
+}

@@ -1,0 +1,70 @@
+import ./samples { catalog_of, headings }
+
+fn mistakes_in(text: Str) -> List<Text> {
+  _ = parse(text) catch e {
+    return e.mistakes.map(found => "{found.line}: {found.message}")
+  }
+
+  []
+}
+
+fn mistake_in_row(row: Str) -> Text { mistakes_in(samples.table_text([row])).join("\n") }
+
+test "a row replaces parts or puts one on sale" {
+  supplier = catalog_of(["a + 2 x B,K + L,ADP,100,199,,yes,Seal kit", "k,,,,,10,,Seals"])
+  [row] = supplier.rows_replacing(each("A", "B")) else panic("one row replaces each")
+  expect row.value == Replacement {
+    line: 2,
+    old_parts: Map.of_pairs([("A", 1), ("B", 2)]),
+    new_parts: Map.of_pairs([("K", 1), ("L", 1)]),
+    companions: Map.of_pairs([("ADP", 1)]),
+    serials: :within("", 100, 199),
+    is_unsure: true,
+    note: "Seal kit",
+  }
+
+  expect supplier.rows_replacing("K").is_empty()
+  expect supplier.on_sale
+    == Map.of_pairs([("K", Listing { line: 3, pack_size: 10, note: "Seals" })])
+}
+
+test "a spreadsheet's export is read, with its columns in any order" {
+  supplier = parse(
+    "\u{feff}Note,Price, Part ,Pack,Replaced_By,Needs,First_Serial,Last_Serial,Unsure\r\n"
+      + "\"Bolt, 3/8\"\"\",1.50, B8 , 5 ,,,,,No\r\n,,,,,,,,\r\n"
+  )
+  expect supplier.on_sale["B8"] == Listing { line: 2, pack_size: 5, note: "Bolt, 3/8\"" }
+}
+
+test "the table can place only the series that it mentions" {
+  supplier = catalog_of(["A,B,,FJ40-100"])
+  expect supplier.can_place(Serial { series: "FJ40", number: 5 })
+  expect not supplier.can_place(Serial { series: each("", "FJ"), number: 5 })
+}
+
+test "a row that could be misread is refused" {
+  expect mistake_in_row(",B") == "2: part is empty"
+  expect mistake_in_row("A") == "2: a row needs either replaced_by or pack"
+  expect mistake_in_row("A,B,,,,5").starts_with("2: a row has either replaced_by or pack")
+  expect mistake_in_row("A,B,0 x C").starts_with("2: needs: a quantity should be")
+  expect mistake_in_row("A,B,,9,8") == "2: first_serial is after last_serial"
+  expect mistake_in_row("A,B,,,,,maybe") == "2: unsure should be yes, no or empty"
+  expect mistake_in_row(each("A,,,,,0", "A,,,,,ten")) == "2: pack should be a whole number from 1"
+  expect mistake_in_row(each("A + B,,,,,5", "2 x A,,,,,5"))
+    == "2: a row with a pack size names just one part"
+  expect mistake_in_row(each("A,,B,,,5", "A,,,1,,5", "A,,,,1,5", "A,,,,,5,yes"))
+    == "2: only a replacement can have needs or serials, or be unsure"
+}
+
+test "every mistake is reported" {
+  expect mistakes_in("{headings}\nA,,,,,5,,\nA,,,,,5,,\na,,,,,6,,\n,B,,,,,,\nC,D\n") == [
+    "4: line 2 gives this part another pack size",
+    "5: part is empty",
+    "6: {csv.ErrorKind.wrong_cell_count.message()}",
+  ]
+}
+
+test "a missing or misspelled heading is refused" {
+  expect mistakes_in(headings.replace("needs", "need")) == ["1: the headings lack needs"]
+  expect mistakes_in("").size == 1
+}

@@ -1,0 +1,13 @@
+// Helpers that several modules' tests share.
+import ./catalog { Catalog }
+
+pub const headings = "part,replaced_by,needs,first_serial,last_serial,pack,unsure,note"
+
+// Adds the headings and each row's empty cells at the end. The first row is on line 2.
+pub fn table_text(rows: [Str]) -> Text {
+  var text = "{headings}\n"
+  for row in rows { text.add("{row}{",".repeat(7 - row.count(","))}\n") }
+  text
+}
+
+pub fn catalog_of(rows: [Str]) -> Catalog { catalog.parse(table_text(rows)) }
