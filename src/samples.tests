@@ -1,5 +1,6 @@
 // Helpers that several modules' tests share.
 import ./catalog { Catalog }
+import ./jobs { Job }
 
 pub const headings = "part,replaced_by,needs,first_serial,last_serial,pack,unsure,note"
 
@@ -11,3 +12,15 @@ pub fn table_text(rows: [Str]) -> Text {
 }
 
 pub fn catalog_of(rows: [Str]) -> Catalog { catalog.parse(table_text(rows)) }
+
+pub fn jobs_in(lines: [Str]) -> List<Job> {
+  var reader = jobs.Reader.new()
+  var found = lines.filter_map(line => reader.add_line(line))
+  if reader.finish() is some(last) { found.push(last) }
+  found
+}
+
+pub fn job_of(lines: [Str]) -> Job {
+  [job] = jobs_in(lines) else panic("the lines hold one job")
+  job
+}

@@ -1,0 +1,84 @@
+// Splits a job list into jobs, a line at a time.
+import ./parts { Item }
+import ./serials { Serial }
+
+// A line of the list, as it was written.
+pub data Source { line: Int, text: Text }
+
+pub data Request { source: Source, item: Item }
+pub data Unreadable { source: Source, reason: Text }
+
+pub data Job {
+  name: Text = "",
+  serial: Serial? = none,
+  requests: List<Request> = [],
+  unreadable: List<Unreadable> = [],
+}
+
+pub type Reader { job: Job? = none, line: Int = 0 }
+
+pub fn Reader.new() -> Reader { Reader {} }
+
+// A # inside a word belongs to the part number.
+fn without_comment(text: Str) -> Str {
+  for at, byte in text.bytes {
+    if byte == '#' and (at == 0 or text[at - 1].is_space()) { return text[..at].trim() }
+  }
+
+  text
+}
+
+// Returns the rest of a line such as "job Ute" or "Job: Ute".
+fn after_keyword(text: Str, keyword: Str) -> Str? {
+  from text
+
+  if not text.first_bytes(keyword.size).equals_no_case_ascii(keyword) { return none }
+  rest = text[keyword.size..]
+  if rest.get(0) is some(next) and next != ':' and not next.is_space() { return none }
+  rest.trim().trim_prefix(":").trim()
+}
+
+fn Job.refuse(edit self, take source: Source, reason: Str) {
+  @unreadable.push(Unreadable { source, reason })
+}
+
+fn Job.add_serial(edit self, take source: Source, text: Str) {
+  // A later serial probably means that a job line was lost, so that two vehicles' parts are mixed.
+  if @serial is not none or not @requests.is_empty() or not @unreadable.is_empty() {
+    @serial = none
+    @refuse(source, "a serial has to come straight after its job line, so this job's isn't used")
+    return
+  }
+
+  @serial = serials.parse(text)
+  if @serial is none { @refuse(source, serials.RangeProblem.unreadable.message) }
+}
+
+fn Job.add_request(edit self, take source: Source, text: Str) {
+  item = parts.parse_item(text) catch e { return @refuse(source, e.message) }
+  @requests.push(Request { source, item })
+}
+
+// Returns the job before this line, if this line starts another.
+pub fn Reader.add_line(edit self, bytes: [u8]) -> Job? {
+  @line += 1
+  whole = bytes.utf8_lossy()
+  if after_keyword(whole.trim(), "job") is some(name) { return replace(edit @job, Job { name }) }
+
+  text = without_comment(whole.trim())
+  if text.is_empty() { return none }
+
+  source = Source { line: @line, text: whole.trim() }
+  var job = @job.take() else Job {}
+  if after_keyword(text, "serial") is some(serial) {
+    job.add_serial(source, serial)
+  } else {
+    job.add_request(source, text)
+  }
+
+  @job = job
+  none
+}
+
+// Returns the last job.
+pub fn Reader.finish(take self) -> Job? { @job }

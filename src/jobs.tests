@@ -1,0 +1,50 @@
+import ./samples { job_of, jobs_in }
+
+test "a job has a name, a serial and parts" {
+  job = job_of(["# Monday", "Job: Ute #2", "SERIAL fj40-7 # on the chassis", "", " 2 x a#1 # seal"])
+  expect job == Job {
+    name: "Ute #2",
+    serial: Serial { series: "FJ40", number: 7 },
+    requests: [
+      Request {
+        source: Source { line: 5, text: "2 x a#1 # seal" },
+        item: Item { part: "A#1", quantity: 2 },
+      },
+    ],
+  }
+}
+
+test "a job doesn't inherit the serial of the one before" {
+  found = jobs_in(["serial 5", "A", "job Truck", "B", "job"])
+  expect found.map(job => (job.name, job.serial?.number, job.requests.size))
+    == [("", some(5), 1), ("Truck", none, 1), ("", none, 0)]
+  expect jobs_in(["", "# nothing"]).is_empty()
+}
+
+test "a part number may begin with a keyword" {
+  expect job_of(["JOB-1", "serial9"]).requests.map(request => request.item.part)
+    == ["JOB-1", "SERIAL9"]
+}
+
+test "a lost job line doesn't give one vehicle's serial to another's parts" {
+  job = match each(0..3) {
+    0 => job_of(["job Ute", "serial 5", "A", "jbo Truck", "serial 900", "B"])
+    1 => job_of(["job Ute", "A", "serial 900", "B"])
+    else => job_of(["job Ute", "serial 5", "serial 900", "B"])
+  }
+
+  expect job.serial is none
+  expect job.unreadable.map(line => line.source.text) == ["serial 900"]
+}
+
+test "a line that can't be read is kept, and so is the rest of its job" {
+  job = job_of(["serial 41,200", "0 x A", "B", "é"])
+  expect job.serial is none
+  expect job.unreadable.map(line => line.source.line) == [1, 2, 4]
+  expect job.requests.size == 1
+}
+
+test "any bytes can be read as a line" (bytes: List<u8>) {
+  var reader = Reader.new()
+  _ = reader.add_line(concat([each("", "job", "serial ", "2 x "), bytes]))
+}
