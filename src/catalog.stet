@@ -14,12 +14,17 @@ pub data Replacement {
   note: Text,
 }
 
+pub type Row = Frozen<Replacement>
+
+// The parts that come out of a replacement. One that's also a companion is listed twice.
+pub fn Replacement.outputs(self) -> List<PartNumber> { @new_parts.keys() + @companions.keys() }
+
 // A row that puts a part on sale.
 pub data Listing { line: Int, pack_size: Quantity, note: Text }
 
 pub type Catalog {
   pub readonly on_sale: Map<PartNumber, Listing> = Map(),
-  by_old_part: Map<PartNumber, List<Frozen<Replacement>>> = Map(),
+  by_old_part: Map<PartNumber, List<Row>> = Map(),
   known_series: Set<Text> = Set(),
 }
 
@@ -32,7 +37,7 @@ const columns: List<Text> = [
 ]
 
 // The rows that replace this part, alone or in a kit, for any vehicle and in the table's order.
-pub fn Catalog.rows_replacing(self, part: Str) -> [Frozen<Replacement>] {
+pub fn Catalog.rows_replacing(self, part: Str) -> [Row] {
   from self
 
   if @by_old_part.get(part) is some(rows) { rows } else { [] }

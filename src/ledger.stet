@@ -1,13 +1,13 @@
 // Keeps the accounts for one job. The planner chooses which replacements to make, but only this
 // module can change a quantity, so its claims hold whatever the planner does.
-import ./catalog { Catalog, Listing, Replacement }
+import ./catalog { Catalog, Listing, Replacement, Row }
 import ./jobs { Request }
 import ./packs { Packing }
 import ./parts { PartNumber, Quantity, amount }
 import ./serials { Serial, is_within }
 
 // A replacement, made `times` over.
-pub data Step { row: Frozen<Replacement>, times: Quantity }
+pub data Step { row: Row, times: Quantity }
 
 // The failure for a quantity that doesn't fit in an Int.
 pub data TooMany { part: PartNumber }

@@ -1,0 +1,96 @@
+// Finds the rows that a job might use, the order to try them in, and those that form circles.
+import graph { Components, Graph }
+import ./catalog { Catalog, Row }
+import ./parts { PartNumber }
+import ./serials { Serial }
+
+// A row is known by its index in `rows`, which is also its node in the graph. The parts' nodes
+// come after the rows'.
+pub type Route {
+  pub readonly rows: List<Row>,
+
+  // Every row comes after those that could give it a part, unless they're on the same circle.
+  pub readonly order: List<Int>,
+
+  // For each part that the job might come to, the rows that take it.
+  takers: Map<PartNumber, List<Int>>,
+
+  components: Components,
+}
+
+// Suppliers often list one replacement for several ranges, which may overlap.
+fn repeats(row: Row, earlier: Row, serial: Serial?) -> Bool {
+  row.old_parts == earlier.old_parts
+    and row.new_parts == earlier.new_parts
+    and row.companions == earlier.companions
+    and row.is_unsure == earlier.is_unsure
+    and row.serials.fit(serial) == :inside
+    and earlier.serials.fit(serial) == :inside
+}
+
+// Returns the rows that might cover the vehicle, and whose old parts the job might all come to.
+// It adds the parts that they lead to to `reached`, which is also the queue of parts to visit.
+fn reachable_rows(
+  supplier: Catalog,
+  serial: Serial?,
+  edit reached: Map<PartNumber, List<Int>>,
+) -> List<Row> {
+  var rows = List<Row>(), visited = 0
+  while visited < reached.size {
+    var found = List<Row>()
+    for row in supplier.rows_replacing(reached.key_at(visited)) {
+      // So a kit is found just once, at the last of its parts.
+      has_parts =
+        row.old_parts.all((part, _) => reached.position(part) is some(at) and at <= visited)
+      if not has_parts or row.serials.fit(serial) == :outside { continue }
+      if not found.any(earlier => repeats(row, earlier, serial)) { found.push(row) }
+    }
+
+    for row in found {
+      for part in row.outputs() { _ = reached.position_or_insert(part, []) }
+    }
+
+    rows.append(found)
+    visited += 1
+  }
+
+  rows
+}
+
+pub fn find(supplier: Catalog, serial: Serial?, starts: [PartNumber]) -> Route {
+  var takers = Map.of(starts, part => (part, List<Int>()))
+
+  // In the table's order, so that the order of a job's lines doesn't change what it gets.
+  rows = reachable_rows(supplier, serial, edit takers).sorted_by(row => row.line)
+  for index, row in rows {
+    for part, _ in row.old_parts { takers[part].push(index) }
+  }
+
+  // Parts flow from a row to its outputs, and on to the rows that take those.
+  flows = rows.map(row => nodes_of(row.outputs(), takers, rows.size)) + takers.values()
+  components = Graph.of_lists(flows).strongly_connected_components()
+
+  // A component's label is higher than those of the components that it leads to.
+  order = List
+    .filled_by(rows.size, index => Int(index))
+    .sorted_by(index => -Int(components.labels[index]))
+  Route { rows, order, takers, components }
+}
+
+fn nodes_of(numbers: [PartNumber], takers: Map<PartNumber, List<Int>>, first: Int) -> List<Int> {
+  numbers.map(part => first + (takers.position(part) else panic("a row's parts were reached")))
+}
+
+pub fn Route.rows_taking(self, part: Str) -> [Int] {
+  from self
+
+  @takers[part]
+}
+
+// Returns the rows that lead from this one back to itself, or nothing if it's on no circle.
+pub fn Route.circle_through(self, index: Size) -> List<Row> {
+  nodes = @components.members(@components.labels[index])
+  if nodes.size == 1 { return [] }  // A circle has at least a row and a part.
+
+  nodes.filter(node => node < @rows.size).sorted().map(node => @rows[node])
+}
