@@ -1,0 +1,105 @@
+// One pass along a job's route, which makes every replacement that's certain and notes the rest.
+import ./catalog { Catalog, Row }
+import ./jobs { Request }
+import ./ledger { Ledger, Step }
+import ./parts { PartNumber, Quantity }
+import ./route { Route }
+import ./serials { Serial }
+
+// Each message follows a part number.
+pub table Reason | message: Str {
+  dead_end       | "isn't on sale, and the table has no replacement for it"
+  out_of_range   | "isn't on sale, and is only replaced for other serials"
+  needs_serial   | "has a replacement that depends on the serial, which isn't known"
+  unsure         | "has a replacement that the table is unsure of"
+  disagreement   | "is taken by rows that disagree"
+  circular       | "has replacements that go round in a circle"
+  too_many       | "leads to a quantity that's too large to count"
+}
+
+// Why a trail stops at a part, with the rows that a person would want to check.
+pub data Doubt { reason: Reason, rows: List<Row> = [] }
+
+pub data Attempt { books: Ledger, doubts: Map<PartNumber, Doubt> = Map() }
+
+// How many times over the job has this row's old parts. A part that's in doubt goes no further.
+fn Attempt.whole_sets(self, row: Row) -> Int {
+  if row.old_parts.any((part, _) => @doubts.has(part)) { return 0 }
+
+  sets = row.old_parts.map((part, quantity) => @books.need(part) / quantity)
+  sets.min() else panic("a row has old parts")
+}
+
+// Returns this row, and any others that want one of its parts when there's too little for all.
+fn Attempt.contenders(self, path: Route, index: Size) -> List<Row> {
+  var indexes = Set.of([Int(index)])
+  for part, _ in path.rows[index].old_parts {
+    takers = path.rows_taking(part).filter(other => @whole_sets(path.rows[other]) > 0)
+    wanted =
+      takers.sum(other => i128(@whole_sets(path.rows[other])) * path.rows[other].old_parts[part])
+    if wanted > @books.need(part) { indexes.extend(takers) }
+  }
+
+  indexes.keys().sorted().map(other => path.rows[other])
+}
+
+// Decides whether a row may be used, given the rows that contend with it and the circle it's on.
+fn objection(serial: Serial?, contenders: [Row], circle: [Row]) -> Doubt? {
+  claim (result is none)
+    == (contenders.size <= 1
+      and circle.is_empty()
+      and every row in contenders { row.serials.fit(serial) != :unknown and not row.is_unsure })
+
+  if contenders.any(row => row.serials.fit(serial) == :unknown) {
+    return Doubt { reason: :needs_serial, rows: contenders }
+  }
+
+  if contenders.size > 1 { return Doubt { reason: :disagreement, rows: contenders } }
+  if contenders.any(row => row.is_unsure) { return Doubt { reason: :unsure, rows: contenders } }
+  if not circle.is_empty() { return Doubt { reason: :circular, rows: circle } }
+
+  none
+}
+
+fn Attempt.hold_back(edit self, rows: [Row], doubt: Doubt) {
+  for row in rows {
+    for part, _ in row.old_parts { @doubts[part] = doubt }
+  }
+}
+
+fn Attempt.try_row(edit self, path: Route, index: Size) {
+  row = path.rows[index]
+  times = Quantity.of(@whole_sets(row)) else return
+  contenders = @contenders(path, index)
+  if objection(@books.serial, contenders, path.circle_through(index)) is some(doubt) {
+    return @hold_back(contenders, doubt)
+  }
+
+  @books.replace(Step { row, times }) catch _ {
+    @hold_back([row], Doubt { reason: :too_many, rows: [row] })
+  }
+}
+
+// Explains a part that isn't on sale, and that no row took.
+fn dead_end(supplier: Catalog, part: Str) -> Doubt {
+  rows = supplier.rows_replacing(part)
+  Doubt { reason: if rows.is_empty() { :dead_end } else { :out_of_range }, rows }
+}
+
+pub fn run(supplier: Catalog, serial: Serial?, requests: [Request]) -> Attempt {
+  var attempt = Attempt { books: Ledger.new(serial) }
+  for request in requests {
+    attempt.books.request(request) catch e { attempt.doubts[e.part] = Doubt { reason: :too_many } }
+  }
+
+  path = route.find(supplier, serial, requests.map(request => request.item.part))
+  for index in path.order { attempt.try_row(path, index) }
+
+  for part, need in attempt.books.needs {
+    if need > 0 and not supplier.on_sale.has(part) and not attempt.doubts.has(part) {
+      attempt.doubts[part] = dead_end(supplier, part)
+    }
+  }
+
+  attempt
+}

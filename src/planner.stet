@@ -1,0 +1,71 @@
+// Turns a job into orders and flags.
+import ./attempt { Attempt, Doubt }
+import ./catalog { Catalog, Row }
+import ./jobs { Job, Request }
+import ./ledger { Order, Step }
+import ./parts { PartNumber }
+
+// A line that nothing is ordered for. `trail` leads from its number to the part that's in doubt.
+pub data Flag { request: Request, trail: List<Row>, stopped_at: PartNumber, doubt: Doubt }
+
+pub data Plan { filled: List<Request>, steps: List<Step>, orders: List<Order>, flags: List<Flag> }
+
+// The next step on the way from a part to one that's in doubt.
+data Link { row: Row, next: PartNumber }
+
+fn links_to_doubts(tried: Attempt) -> Map<PartNumber, Link> {
+  var links = Map<PartNumber, Link>()
+  for step in reverse tried.books.steps {
+    outputs = step.row.outputs()
+    next = outputs.first_where(part => tried.doubts.has(part) or links.has(part)) else continue
+    for part, _ in step.row.old_parts {
+      if not links.has(part) { links[part] = Link { row: step.row, next } }
+    }
+  }
+
+  links
+}
+
+fn flag_for(request: Request, tried: Attempt, links: Map<PartNumber, Link>) -> Flag? {
+  var part = copy request.item.part, trail = List<Row>()
+  loop {
+    if tried.doubts.get(part) is some(doubt) {
+      return Flag { request, trail, stopped_at: part, doubt }
+    }
+
+    link = try links.get(part)
+    trail.push(link.row)
+    part = link.next
+  }
+}
+
+// Half of a replacement is no use, so a line whose trail reaches any doubt is flagged whole, and
+// the job is worked out again without it.
+pub fn plan(supplier: Catalog, job: Job) -> Plan {
+  serial = if job.serial is some(given) and supplier.can_place(given) { job.serial } else { none }
+  var open = copy job.requests, flags = List<Flag>()
+  loop {
+    tried = attempt.run(supplier, serial, open)
+    if tried.doubts.is_empty() {
+      return Plan {
+        filled: open,
+        steps: tried.books.steps,
+        orders: tried.books.orders(supplier),
+        flags,
+      }
+    }
+
+    links = links_to_doubts(tried)
+    var rest = List<Request>()
+    for request in open {
+      if flag_for(request, tried, links) is some(flag) {
+        flags.push(flag)
+      } else {
+        rest.push(request)
+      }
+    }
+
+    if rest.size == open.size { panic("every doubt is on some line's trail") }
+    open = rest
+  }
+}

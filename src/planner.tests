@@ -1,0 +1,75 @@
+import ./samples { catalog_of, job_of }
+
+// Sums up a plan, as in "2 B; A: dead_end at X". The parts in `sold` come in packs of one.
+fn outcome(rows: [Str], sold: Str, lines: [Str]) -> Text {
+  listings = sold.words().map(part => "{part},,,,,1")
+  supplier = catalog_of(rows.map(row => row[..]) + listings.map(row => row[..]))
+  made = plan(supplier, job_of(lines))
+  orders = made.orders.sorted_by(order => order.part[..]).map(order => "{order.need} {order.part}")
+  flags = made.flags.map(flag => {
+    "{flag.request.item.part}: {flag.doubt.reason.name} at {flag.stopped_at}"
+  })
+
+  (orders + flags.sorted()).join("; ")
+}
+
+test "a chain is followed to its end, even past a number that's on sale" {
+  expect outcome(["B,C", "A,B"], "B C", ["2 x A", "C"]) == "3 C"
+}
+
+test "one part becomes several, and their quantities multiply" {
+  expect outcome(["A,2 x B + C", "B,3 x D"], "C D", ["2 x A"]) == "2 C; 12 D"
+}
+
+test "a companion comes with each use, from any step, and is itself replaced" {
+  expect outcome(["A,B,2 x ADP", "B,C", "ADP,ADP2"], "C ADP2", ["3 x A", "ADP"]) == "7 ADP2; 3 C"
+}
+
+test "the serial chooses the replacement" {
+  rows: List<Str> = ["A,EARLY,,100,199", "A,LATE,,200,299"]
+  expect outcome(rows, "EARLY LATE", [each("serial 100", "serial 199"), "A"]) == "1 EARLY"
+  expect outcome(rows, "EARLY LATE", [each("serial 200", "serial 299"), "A"]) == "1 LATE"
+  expect outcome(rows, "EARLY LATE", [each("serial 99", "serial 300"), "A"])
+    == "A: out_of_range at A"
+}
+
+test "a part that's on sale stays as it is outside its replacement's range" {
+  expect outcome(["A,B,,100"], "A B", ["serial 99", "A"]) == "1 A"
+  expect outcome(["A,B,,FJ40-1", "C,B,,FJ45-1"], "A B", ["serial FJ45-9", "A"]) == "1 A"
+}
+
+test "with no serial that the table can place, only what suits every vehicle is ordered" {
+  serial = each("job No serial", "serial ?", "serial 500", "serial FJ40500")
+  expect outcome(["A,B,,FJ40-100", "C,D"], "A B D", [serial, "A", "C"])
+    == "1 D; A: needs_serial at A"
+}
+
+test "rows that overlap are used if they agree, and flagged if they don't" {
+  expect outcome(["A,B,,1,60", "A,B,,40"], "B", ["serial 50", "A"]) == "1 B"
+  other = each("A,C,,40", "A,2 x B", "A,B,C", "A,B,,,,,yes")
+  expect outcome(["A,B,,1,60", other], "A B C", ["serial 50", "A"]) == "A: disagreement at A"
+}
+
+test "a row that the table is unsure of is never used" {
+  expect outcome(["A,B", "B,C,,,,,yes"], "B C", ["A"]) == "A: unsure at B"
+}
+
+test "a circle is flagged, even if its parts are on sale" {
+  expect outcome(["A,B", "B,C", "C,B"], "B C D", ["A", "C", "D"])
+    == "1 D; A: circular at B; C: circular at C"
+  expect outcome([each("A,A", "A,B,A")], "A B", ["A"]) == "A: circular at A"
+}
+
+test "trails that part and meet again aren't a circle" {
+  expect outcome(["A,B + C", "B,D", "C,D"], "D", ["A"]) == "2 D"
+}
+
+test "nothing is ordered for a line if any of its parts or companions is in doubt" {
+  expect outcome([each("A,B + X", "A,B,X")], "B", ["5 x A", "B"]) == "1 B; A: dead_end at X"
+}
+
+test "a quantity that's too large to count is flagged" {
+  most = "{Int.max_value()} x A"
+  expect outcome(["A,2 x B"], "B", [most, "B"]) == "1 B; A: too_many at A"
+  expect outcome([], "A", [most, "A"]) == "A: too_many at A; A: too_many at A"
+}
