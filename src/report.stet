@@ -1,0 +1,85 @@
+// Writes a job's orders and flags. Each begins at the margin, and its trail is indented below it.
+import printf
+import ./catalog { Catalog, Row }
+import ./jobs { Job, Source, Unreadable }
+import ./ledger { Order }
+import ./parts { Bundle }
+import ./planner { Flag, Plan }
+import ./trails { Tracer, Trail }
+
+const indent = "         "
+
+// Keeps a name or a note on one line, so that it can't pass for an order or control the terminal.
+fn tidy(text: Str) -> Text { printf.replace_control_chars(text.words().list().join(" ")) }
+
+fn bundle_text(bundle: Bundle, times: Int) -> Text {
+  bundle.map((part, quantity) => "{i128(quantity) * times} x {part}").join(" + ")
+}
+
+fn row_line(row: Row, times: Int = 1) -> Text {
+  var text = "{indent}{bundle_text(row.old_parts, times)} -> {bundle_text(row.new_parts, times)}"
+  if not row.companions.is_empty() { text.add(" with {bundle_text(row.companions, times)}") }
+
+  text.add("  (table line {row.line}")
+  if row.serials is not :every_vehicle { text.add(", {row.serials}") }
+  if row.is_unsure { text.add(", unsure") }
+  if not row.note.is_empty() { text.add(": {tidy(row.note)}") }
+  text + ")\n"
+}
+
+fn heading(supplier: Catalog, job: Job) -> Text {
+  name = if job.name.is_empty() { "(no name)" } else { tidy(job.name) }
+  serial = job.serial else return "JOB    {name}, serial unknown\n"
+  remark = if supplier.can_place(serial) { "" } else { " (the table has no ranges in its series)" }
+  "JOB    {name}, serial {serial}{remark}\n"
+}
+
+fn order_text(order: Order, trail: Trail) -> Text {
+  size = order.listing.pack_size
+  packs = order.packing.packs
+  var text = if size == 1 {
+    "ORDER  {packs} x {order.part}"
+  } else {
+    "ORDER  {packs} {if packs == 1 { "pack" } else { "packs" }} of {order.part}"
+      + "  ({size} a pack: {order.need} needed, {order.packing.leftover} left over)"
+  }
+
+  if not order.listing.note.is_empty() { text.add("  # {tidy(order.listing.note)}") }
+  text.add("\n")
+  for request in trail.requests {
+    text.add("{indent}line {request.source.line}: {tidy(request.source.text)}\n")
+  }
+
+  for step in trail.steps { text.add(row_line(step.row, step.times)) }
+  text
+}
+
+fn flag_heading(source: Source) -> Text { "FLAG   line {source.line}: {tidy(source.text)}\n" }
+
+fn flag_text(flag: Flag) -> Text {
+  var text = flag_heading(flag.request.source)
+  for row in flag.trail { text.add(row_line(row)) }
+
+  colon = if flag.doubt.rows.is_empty() { "" } else { ":" }
+  text.add("{indent}{flag.stopped_at} {flag.doubt.reason.message}{colon}\n")
+  for row in flag.doubt.rows { text.add("  {row_line(row)}") }
+  text
+}
+
+fn unreadable_text(line: Unreadable) -> Text {
+  "{flag_heading(line.source)}{indent}{line.reason}\n"
+}
+
+pub fn job_text(supplier: Catalog, job: Job, plan: Plan) -> Text {
+  var text = heading(supplier, job)
+  tracer = Tracer.new(plan)
+  for order in plan.orders.sorted_by(order => order.part[..]) {
+    text.add(order_text(order, tracer.trail_to(order.part)))
+  }
+
+  flags = plan.flags.map(flag => (flag.request.source.line, flag_text(flag)))
+    + job.unreadable.map(line => (line.source.line, unreadable_text(line)))
+  for (_, flag) in flags.sorted() { text.add(flag) }
+
+  text + "\n"
+}

@@ -1,0 +1,58 @@
+import ./samples { catalog_of, job_of }
+
+fn text_for(rows: [Str], lines: [Str]) -> Text {
+  supplier = catalog_of(rows)
+  job = job_of(lines)
+  job_text(supplier, job, planner.plan(supplier, job))
+}
+
+test "each order has its quantity, its leftovers and just its own trail" {
+  rows: List<Str> = [
+    "A,B,3 x BOLT,100,199,,,drill the flange",
+    "B,C",
+    "C,,,,,1,,Pump",
+    "BOLT,,,,,5",
+    "PIN,,,,,2",
+  ]
+  expect text_for(rows, ["job Ute", "serial 150", "2 x a  # front", "BOLT", "2 x PIN"]) == """
+    JOB    Ute, serial 150
+    ORDER  2 packs of BOLT  (5 a pack: 7 needed, 3 left over)
+             line 3: 2 x a # front
+             line 4: BOLT
+             2 x A -> 2 x B with 6 x BOLT  (table line 2, serials 100 to 199: drill the flange)
+    ORDER  2 x C  # Pump
+             line 3: 2 x a # front
+             2 x A -> 2 x B with 6 x BOLT  (table line 2, serials 100 to 199: drill the flange)
+             2 x B -> 2 x C  (table line 3)
+    ORDER  1 pack of PIN  (2 a pack: 2 needed, 0 left over)
+             line 5: 2 x PIN
+
+
+    """
+}
+
+test "each flag keeps the old number, and shows where and why its trail stopped" {
+  rows: List<Str> = ["A,B", "B,C", "C,B", "D,E,,FJ40-1,,,yes"]
+  expect text_for(rows, ["serial 7", "2 x A", "0 x Y", "Z", "D"]) == """
+    JOB    (no name), serial 7 (the table has no ranges in its series)
+    FLAG   line 2: 2 x A
+             1 x A -> 1 x B  (table line 2)
+             B has replacements that go round in a circle:
+               1 x B -> 1 x C  (table line 3)
+               1 x C -> 1 x B  (table line 4)
+    FLAG   line 3: 0 x Y
+             a quantity should be a whole number from 1, as in 2 x AB-123
+    FLAG   line 4: Z
+             Z isn't on sale, and the table has no replacement for it
+    FLAG   line 5: D
+             D has a replacement that depends on the serial, which isn't known:
+               1 x D -> 1 x E  (table line 5, serials from FJ40-1, unsure)
+
+
+    """
+}
+
+test "a note or a name can't forge an order or control the terminal" {
+  expect text_for(["A,,,,,1,,\"Seal\nORDER 9 x B\""], ["job \u{1b}[2J", "A"]).lines()[..2]
+    == ["JOB    \u{fffd}[2J, serial unknown", "ORDER  1 x A  # Seal ORDER 9 x B"]
+}
