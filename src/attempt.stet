@@ -10,6 +10,7 @@ import ./serials { Serial }
 pub table Reason | message: Str {
   dead_end       | "isn't on sale, and the table has no replacement for it"
   out_of_range   | "isn't on sale, and is only replaced for other serials"
+  partial_kit    | "is only replaced in a kit, which the rest of the order doesn't complete"
   needs_serial   | "has a replacement that depends on the serial, which isn't known"
   unsure         | "has a replacement that the table is unsure of"
   disagreement   | "is taken by rows that disagree"
@@ -30,13 +31,21 @@ fn Attempt.whole_sets(self, row: Row) -> Int {
   sets.min() else panic("a row has old parts")
 }
 
-// Returns this row, and any others that want one of its parts when there's too little for all.
+// Returns this row, and any others of its size that want one of its parts when there's too little
+// for them all. Larger kits have had their turn, and smaller rows get what's left.
 fn Attempt.contenders(self, path: Route, index: Size) -> List<Row> {
+  size = path.rows[index].pieces_taken()
   var indexes = Set.of([Int(index)])
   for part, _ in path.rows[index].old_parts {
-    takers = path.rows_taking(part).filter(other => @whole_sets(path.rows[other]) > 0)
-    wanted =
-      takers.sum(other => i128(@whole_sets(path.rows[other])) * path.rows[other].old_parts[part])
+    var takers = List<Int>(), wanted = i128(0)
+    for other in path.rows_taking(part) {
+      row = path.rows[other]
+      sets = @whole_sets(row)
+      if sets == 0 or row.pieces_taken() != size { continue }
+      takers.push(other)
+      wanted += sets * row.old_parts[part]
+    }
+
     if wanted > @books.need(part) { indexes.extend(takers) }
   }
 
@@ -67,9 +76,10 @@ fn Attempt.hold_back(edit self, rows: [Row], doubt: Doubt) {
   }
 }
 
+// Uses the row as often as it can, or holds back its parts. Either way, it has no whole sets left.
 fn Attempt.try_row(edit self, path: Route, index: Size) {
   row = path.rows[index]
-  times = Quantity.of(@whole_sets(row)) else return
+  times = Quantity.of(@whole_sets(row)) else panic("only a row with a whole set is tried")
   contenders = @contenders(path, index)
   if objection(@books.serial, contenders, path.circle_through(index)) is some(doubt) {
     return @hold_back(contenders, doubt)
@@ -81,8 +91,11 @@ fn Attempt.try_row(edit self, path: Route, index: Size) {
 }
 
 // Explains a part that isn't on sale, and that no row took.
-fn dead_end(supplier: Catalog, part: Str) -> Doubt {
+fn dead_end(supplier: Catalog, serial: Serial?, part: Str) -> Doubt {
   rows = supplier.rows_replacing(part)
+  kits = rows.filter(row => row.serials.fit(serial) != :outside)
+  if not kits.is_empty() { return Doubt { reason: :partial_kit, rows: kits } }
+
   Doubt { reason: if rows.is_empty() { :dead_end } else { :out_of_range }, rows }
 }
 
@@ -93,11 +106,16 @@ pub fn run(supplier: Catalog, serial: Serial?, requests: [Request]) -> Attempt {
   }
 
   path = route.find(supplier, serial, requests.map(request => request.item.part))
-  for index in path.order { attempt.try_row(path, index) }
+  for group in path.groups {
+    // One row may complete a larger kit in its group, so the search starts again after each.
+    while group.find_where(index => attempt.whole_sets(path.rows[index]) > 0) is some(at) {
+      attempt.try_row(path, group[at])
+    }
+  }
 
   for part, need in attempt.books.needs {
     if need > 0 and not supplier.on_sale.has(part) and not attempt.doubts.has(part) {
-      attempt.doubts[part] = dead_end(supplier, part)
+      attempt.doubts[part] = dead_end(supplier, serial, part)
     }
   }
 

@@ -19,6 +19,10 @@ pub type Row = Frozen<Replacement>
 // The parts that come out of a replacement. One that's also a companion is listed twice.
 pub fn Replacement.outputs(self) -> List<PartNumber> { @new_parts.keys() + @companions.keys() }
 
+pub fn Replacement.pieces_taken(self) -> i128 {
+  @old_parts.values().sum(quantity => i128(quantity))
+}
+
 // A row that puts a part on sale.
 pub data Listing { line: Int, pack_size: Quantity, note: Text }
 

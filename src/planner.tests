@@ -73,3 +73,62 @@ test "a quantity that's too large to count is flagged" {
   expect outcome(["A,2 x B"], "B", [most, "B"]) == "1 B; A: too_many at A"
   expect outcome([], "A", [most, "A"]) == "A: too_many at A; A: too_many at A"
 }
+
+test "whole sets become kits, and the rest are replaced or ordered singly" {
+  rows: List<Str> = ["A,A2", "A + 2 x B,KIT"]
+  expect outcome(rows, "A2 B KIT", ["A", "B", "B"]) == "1 KIT"
+  expect outcome(rows, "A2 B KIT", ["3 x A", "5 x B"]) == "1 A2; 1 B; 2 KIT"
+  expect outcome(rows, "A2 B KIT", ["A", "B"]) == "1 A2; 1 B"
+}
+
+test "a kit waits for parts that come from other replacements" {
+  expect outcome(["A,A2", "A + B,KIT", "C,D", "D,B"], "A2 B KIT", ["A", "C"]) == "1 KIT"
+  expect outcome(["A,B,ADP", "B + ADP,KIT"], "KIT", ["A"]) == "1 KIT"
+}
+
+test "a kit has its own range and companions, and may be replaced in turn" {
+  rows: List<Str> = ["A + B,KIT,ADP,100", "KIT,KIT2"]
+  expect outcome(rows, "A B ADP KIT2", ["serial 100", "A", "B"]) == "1 ADP; 1 KIT2"
+  expect outcome(rows, "A B ADP KIT2", ["serial 99", "A", "B"]) == "1 A; 1 B"
+  expect outcome(rows, "A B ADP KIT2", ["A", "B"]) == "A: needs_serial at A; B: needs_serial at B"
+  expect outcome(rows, "A B ADP KIT2", ["A"]) == "1 A"
+}
+
+test "a kit isn't ordered for some of its parts, unless a row says so" {
+  expect outcome(["A + B,KIT"], "KIT", ["A"]) == "A: partial_kit at A"
+  expect outcome(["A + B,KIT"], "B KIT", ["3 x A", "2 x B"]) == "2 B; A: partial_kit at A"
+  expect outcome(["A + B,KIT", "A,KIT"], "KIT", ["3 x A", "2 x B"]) == "3 KIT"
+}
+
+test "the largest kit goes first" {
+  rows: List<Str> = ["A + B,MINOR", "A + B + C,MAJOR"]
+  expect outcome(rows, "C MINOR MAJOR", ["2 x A", "2 x B", "C"]) == "1 MAJOR; 1 MINOR"
+}
+
+test "kits of one size share a part if there's enough, and are flagged if there isn't" {
+  rows: List<Str> = ["A + RING,KA", "B + RING,KB"]
+  expect outcome(rows, "A B KA KB", ["A", "B", "2 x RING"]) == "1 KA; 1 KB"
+  expect outcome(rows, "A B KA KB", ["A", "B", "RING"])
+    == "A: disagreement at A; B: disagreement at B; RING: disagreement at RING"
+}
+
+test "a kit that's in doubt flags every line that went into it" {
+  expect outcome(["C,A", "A + B,KIT"], "A B D", ["C", "B", "D"])
+    == "1 D; B: dead_end at KIT; C: dead_end at KIT"
+}
+
+test "a flagged line gives nothing to a kit" {
+  expect outcome(["C,A + X", "A + B,KIT"], "B KIT", ["C", "B"]) == "1 B; C: dead_end at X"
+}
+
+test "a kit on a circle only flags the jobs that would use it" {
+  rows: List<Str> = ["A + B,KIT", "KIT,A + B"]
+  expect outcome(rows, "A B", ["A"]) == "1 A"
+  expect outcome(rows, "A B", ["KIT"]) == "KIT: circular at KIT"
+}
+
+test "a kit is used before a row that would bring a second of its parts" {
+  rows: List<Str> = ["PUMP,PUMP2,GASKET", "PUMP + GASKET,KIT"]
+  expect outcome(rows, "PUMP2 GASKET KIT", ["PUMP", "GASKET"]) == "1 KIT"
+  expect outcome(rows, "PUMP2 GASKET KIT", ["2 x PUMP", "GASKET"]) == "1 GASKET; 1 KIT; 1 PUMP2"
+}

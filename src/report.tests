@@ -31,6 +31,19 @@ test "each order has its quantity, its leftovers and just its own trail" {
     """
 }
 
+test "a kit's trail has every line that went into it" {
+  expect text_for(["C,A", "A + 2 x B,KIT", "KIT,,,,,1"], ["4 x B", "2 x C"]) == """
+    JOB    (no name), serial unknown
+    ORDER  2 x KIT
+             line 1: 4 x B
+             line 2: 2 x C
+             2 x C -> 2 x A  (table line 2)
+             2 x A + 4 x B -> 2 x KIT  (table line 3)
+
+
+    """
+}
+
 test "each flag keeps the old number, and shows where and why its trail stopped" {
   rows: List<Str> = ["A,B", "B,C", "C,B", "D,E,,FJ40-1,,,yes"]
   expect text_for(rows, ["serial 7", "2 x A", "0 x Y", "Z", "D"]) == """

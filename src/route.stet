@@ -9,8 +9,10 @@ import ./serials { Serial }
 pub type Route {
   pub readonly rows: List<Row>,
 
-  // Every row comes after those that could give it a part, unless they're on the same circle.
-  pub readonly order: List<Int>,
+  // Rows that take the same parts are in one group, with the largest kits first. A group comes
+  // after every row outside it that could give it a part, so a kit isn't missed for a part that
+  // comes late.
+  pub readonly groups: List<List<Int>>,
 
   // For each part that the job might come to, the rows that take it.
   takers: Map<PartNumber, List<Int>>,
@@ -70,11 +72,20 @@ pub fn find(supplier: Catalog, serial: Serial?, starts: [PartNumber]) -> Route {
   flows = rows.map(row => nodes_of(row.outputs(), takers, rows.size)) + takers.values()
   components = Graph.of_lists(flows).strongly_connected_components()
 
+  // An edge back from each row to its old parts joins the rows that share one.
+  ties = rows.map(row => nodes_of(row.outputs() + row.old_parts.keys(), takers, rows.size))
+  tied = Graph.of_lists(ties + takers.values()).strongly_connected_components()
+
   // A component's label is higher than those of the components that it leads to.
-  order = List
-    .filled_by(rows.size, index => Int(index))
-    .sorted_by(index => -Int(components.labels[index]))
-  Route { rows, order, takers, components }
+  var groups = List<List<Int>>()
+  for nodes in reverse tied.to_lists() {
+    group = nodes
+      .filter(node => node < rows.size)
+      .sorted_by(index => (-rows[index].pieces_taken(), -Int(components.labels[index])))
+    if not group.is_empty() { groups.push(group) }
+  }
+
+  Route { rows, groups, takers, components }
 }
 
 fn nodes_of(numbers: [PartNumber], takers: Map<PartNumber, List<Int>>, first: Int) -> List<Int> {

@@ -4,10 +4,17 @@ fn route_from(starts: [PartNumber], rows: [Str]) -> Route {
   find(catalog_of(rows), Serial { series: "", number: 50 }, starts)
 }
 
-fn Route.lines_in_order(self) -> List<Int> { @order.map(index => @rows[index].line) }
+fn Route.lines_in_order(self) -> List<Int> {
+  @groups.flat_map(group => group.map(index => @rows[index].line))
+}
 
 test "a row comes after the rows that feed it" {
   expect route_from(["C", "A"], ["C,D", "B,X,C", "A,B"]).lines_in_order() == [4, 3, 2]
+}
+
+test "rows that share a part are grouped, largest first, after the rows that feed any of them" {
+  found = route_from(["A", "C"], ["A,A2", "A + B,KIT", "C,B"])
+  expect found.groups == [[2], [1, 0]]
 }
 
 test "rows that the job can't use are left out" {
