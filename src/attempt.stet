@@ -34,6 +34,8 @@ fn Attempt.whole_sets(self, row: Row) -> Int {
 // Returns this row, and any others of its size that want one of its parts when there's too little
 // for them all. Larger kits have had their turn, and smaller rows get what's left.
 fn Attempt.contenders(self, path: Route, index: Size) -> List<Row> {
+  claim result.has(path.rows[index])
+
   size = path.rows[index].pieces_taken()
   var indexes = Set.of([Int(index)])
   for part, _ in path.rows[index].old_parts {
@@ -71,6 +73,9 @@ fn objection(serial: Serial?, contenders: [Row], circle: [Row]) -> Doubt? {
 }
 
 fn Attempt.hold_back(edit self, rows: [Row], doubt: Doubt) {
+  claim identical(@books, old @books)
+  claim @doubts.size >= old @doubts.size
+
   for row in rows {
     for part, _ in row.old_parts { @doubts[part] = doubt }
   }
@@ -78,6 +83,11 @@ fn Attempt.hold_back(edit self, rows: [Row], doubt: Doubt) {
 
 // Uses the row as often as it can, or holds back its parts. Either way, it has no whole sets left.
 fn Attempt.try_row(edit self, path: Route, index: Size) {
+  proved require path.serial == @books.serial
+
+  claim @books.serial == old @books.serial and @books.requests == old @books.requests
+  claim @doubts.size >= old @doubts.size
+
   row = path.rows[index]
   times = Quantity.of(@whole_sets(row)) else panic("only a row with a whole set is tried")
   contenders = @contenders(path, index)
@@ -100,6 +110,9 @@ fn dead_end(supplier: Catalog, serial: Serial?, part: Str) -> Doubt {
 }
 
 pub fn run(supplier: Catalog, serial: Serial?, requests: [Request]) -> Attempt {
+  claim result.books.serial == serial
+  claim if result.doubts.is_empty() { result.books.requests == requests }
+
   var attempt = Attempt { books: Ledger.new(serial) }
   for request in requests {
     attempt.books.request(request) catch e { attempt.doubts[e.part] = Doubt { reason: :too_many } }

@@ -2,8 +2,9 @@
 import ./attempt { Attempt, Doubt }
 import ./catalog { Catalog, Row }
 import ./jobs { Job, Request }
-import ./ledger { Order, Step }
+import ./ledger { Order, Step, gained, requested, supplied }
 import ./parts { PartNumber }
+import ./serials { is_within }
 
 // A line that nothing is ordered for. `trail` leads from its number to the part that's in doubt.
 pub data Flag { request: Request, trail: List<Row>, stopped_at: PartNumber, doubt: Doubt }
@@ -27,6 +28,8 @@ fn links_to_doubts(tried: Attempt) -> Map<PartNumber, Link> {
 }
 
 fn flag_for(request: Request, tried: Attempt, links: Map<PartNumber, Link>) -> Flag? {
+  claim if result is some(flag) { flag.request == request }
+
   var part = copy request.item.part, trail = List<Row>()
   loop {
     if tried.doubts.get(part) is some(doubt) {
@@ -39,12 +42,39 @@ fn flag_for(request: Request, tried: Attempt, links: Map<PartNumber, Link>) -> F
   }
 }
 
+spec fn copies(line: Request, requests: [Request], flags: [Flag]) -> Int {
+  requests.count(request => request == line) + flags.count(flag => flag.request == line)
+}
+
 // Half of a replacement is no use, so a line whose trail reaches any doubt is flagged whole, and
 // the job is worked out again without it.
 pub fn plan(supplier: Catalog, job: Job) -> Plan {
+  // No replacement is for other serials, or is one that the table is unsure of.
+  claim every step in result.steps {
+    is_within(job.serial, step.row.serials) and not step.row.is_unsure
+  }
+
+  // Less their leftovers, the orders are just what the filled lines come to, with every companion.
+  claim every part: PartNumber {
+    supplied(result.orders, part) == requested(result.filled, part) + gained(result.steps, part)
+  }
+
+  // Every order is for a part that's on sale, in its listed packs, and none of those is spare.
+  claim every order in result.orders {
+    supplier.on_sale.get(order.part) == order.listing
+      and 0 <= order.packing.leftover < order.listing.pack_size
+  }
+
+  // Each line is filled or flagged, and never both.
+  claim every line: Request {
+    copies(line, result.filled, result.flags) == copies(line, job.requests, [])
+  }
+
   serial = if job.serial is some(given) and supplier.can_place(given) { job.serial } else { none }
   var open = copy job.requests, flags = List<Flag>()
   loop {
+    invariant every line: Request { copies(line, open, flags) == copies(line, job.requests, []) }
+
     tried = attempt.run(supplier, serial, open)
     if tried.doubts.is_empty() {
       return Plan {
@@ -57,7 +87,11 @@ pub fn plan(supplier: Catalog, job: Job) -> Plan {
 
     links = links_to_doubts(tried)
     var rest = List<Request>()
-    for request in open {
+    for at, request in open {
+      invariant every line: Request {
+        copies(line, rest, flags) + copies(line, open[at..], []) == copies(line, job.requests, [])
+      }
+
       if flag_for(request, tried, links) is some(flag) {
         flags.push(flag)
       } else {

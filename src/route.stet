@@ -7,6 +7,7 @@ import ./serials { Serial }
 // A row is known by its index in `rows`, which is also its node in the graph. The parts' nodes
 // come after the rows'.
 pub type Route {
+  pub readonly serial: Serial?,
   pub readonly rows: List<Row>,
 
   // Rows that take the same parts are in one group, with the largest kits first. A group comes
@@ -19,6 +20,7 @@ pub type Route {
 
   components: Components,
 }
+  claim every row in @rows { row.serials.fit(@serial) != :outside }
 
 // Suppliers often list one replacement for several ranges, which may overlap.
 fn repeats(row: Row, earlier: Row, serial: Serial?) -> Bool {
@@ -37,6 +39,8 @@ fn reachable_rows(
   serial: Serial?,
   edit reached: Map<PartNumber, List<Int>>,
 ) -> List<Row> {
+  claim every row in result { row.serials.fit(serial) != :outside }
+
   var rows = List<Row>(), visited = 0
   while visited < reached.size {
     var found = List<Row>()
@@ -60,6 +64,8 @@ fn reachable_rows(
 }
 
 pub fn find(supplier: Catalog, serial: Serial?, starts: [PartNumber]) -> Route {
+  claim result.serial == serial
+
   var takers = Map.of(starts, part => (part, List<Int>()))
 
   // In the table's order, so that the order of a job's lines doesn't change what it gets.
@@ -85,7 +91,7 @@ pub fn find(supplier: Catalog, serial: Serial?, starts: [PartNumber]) -> Route {
     if not group.is_empty() { groups.push(group) }
   }
 
-  Route { rows, groups, takers, components }
+  Route { serial, rows, groups, takers, components }
 }
 
 fn nodes_of(numbers: [PartNumber], takers: Map<PartNumber, List<Int>>, first: Int) -> List<Int> {
