@@ -11,7 +11,7 @@ pub table Reason | message: Str {
   dead_end       | "isn't on sale, and the table has no replacement for it"
   out_of_range   | "isn't on sale, and is only replaced for other serials"
   partial_kit    | "is only replaced in a kit, which the rest of the order doesn't complete"
-  needs_serial   | "has a replacement that depends on the serial, which isn't known"
+  needs_serial   | "is replaced for some serials, and this job's is missing or written another way"
   unsure         | "has a replacement that the table is unsure of"
   disagreement   | "is taken by rows that disagree"
   circular       | "has replacements that go round in a circle"

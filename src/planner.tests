@@ -44,6 +44,11 @@ test "with no serial that the table can place, only what suits every vehicle is 
     == "1 D; A: needs_serial at A"
 }
 
+test "a serial that has lost its series is flagged, even if the table has plain serials too" {
+  expect outcome(["A,B,,FJ40-100", "C,D,,100"], "A B D", ["serial 500", "A", "C"])
+    == "1 D; A: needs_serial at A"
+}
+
 test "rows that overlap are used if they agree, and flagged if they don't" {
   expect outcome(["A,B,,1,60", "A,B,,40"], "B", ["serial 50", "A"]) == "1 B"
   other = each("A,C,,40", "A,2 x B", "A,B,C", "A,B,,,,,yes")

@@ -58,7 +58,7 @@ test "each flag keeps the old number, and shows where and why its trail stopped"
     FLAG   line 4: Z
              Z isn't on sale, and the table has no replacement for it
     FLAG   line 5: D
-             D has a replacement that depends on the serial, which isn't known:
+             D is replaced for some serials, and this job's is missing or written another way:
                1 x D -> 1 x E  (table line 5, serials from FJ40-1, unsure)
 
 

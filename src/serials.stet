@@ -60,11 +60,17 @@ pub spec fn is_within(serial: Serial?, range: Range) -> Bool {
 pub fn Range.fit(self, serial: Serial?) -> Fit {
   claim (result == :inside) == is_within(serial, self)
 
-  // A replacement is never ruled out by a serial number that nobody knows.
-  claim (result == :unknown) == (serial is none and self is :within(_, _, _))
+  // A replacement is only ruled out by a serial that's known, and is written the way its range is.
+  claim (result == :unknown)
+    == (self is :within(stated, _, _)
+      and not (serial is some(given) and given.series.is_empty() == stated.is_empty()))
 
   :within(series, first, last) = self else return :inside
   vehicle = serial else return :unknown
+
+  // 41200 may be FJ40-41200 with its series left off, or another vehicle altogether.
+  if vehicle.series.is_empty() != series.is_empty() { return :unknown }
+
   is_early = first is some(low) and vehicle.number < low
   is_late = last is some(high) and vehicle.number > high
   if vehicle.series != series or is_early or is_late { :outside } else { :inside }

@@ -13,8 +13,13 @@ test "a serial that could be misread is refused" {
 test "a range includes both of its ends, and compares numbers and not text" {
   range = parse_range("90", "1000")
   expect range.fit(parse(each("90", "200", "1000"))) == :inside
-  expect range.fit(parse(each("89", "1001", "9000", "FJ40-200"))) == :outside
+  expect range.fit(parse(each("89", "1001", "9000"))) == :outside
   expect range.fit(none) == :unknown
+}
+
+test "a serial with a series can't be compared with one that has none" {
+  expect parse_range("90", "1000").fit(parse("FJ40-200")) == :unknown
+  expect parse_range("FJ40-90", "FJ40-1000").fit(parse(each("5", "200"))) == :unknown
 }
 
 test "an empty end is open" {
