@@ -1,0 +1,47 @@
+#!/bin/sh
+# Runs the built program, $PROGRAM, on a large table, many jobs and very long trails.
+set -eu
+headings=part,replaced_by,needs,first_serial,last_serial,pack,unsure,note
+
+expect_count() {
+  found=$(grep -c -- "$2" out || true)
+  test "$found" = "$1" || { echo "expected $1 lines with '$2', but got $found"; exit 1; }
+}
+
+# 250,000 rows and 50,000 jobs. Early vehicles get a kit and bolts, and late ones two loose parts.
+awk -v headings=$headings 'BEGIN {
+  print headings; print "BOLT,,,,,10,,"
+  for (i = 0; i < 50000; i++) {
+    print "A" i ",B" i ",BOLT,,999,,,"; print "A" i ",C,,1000,,,,"
+    print "B" i " + D" i ",K" i ",,,,,,"; print "K" i ",,,,,1,,"; print "D" i ",,,,,1,,"
+  }
+  print "C,,,,,1,,"
+}' > wide.csv
+awk 'BEGIN { for (i = 0; i < 50000; i++) print "job\nserial " 999 + i % 2 "\nA" i "\nD" i }' |
+  "$PROGRAM" wide.csv > out
+expect_count 25000 '^ORDER  1 x K'
+expect_count 25000 '^ORDER  1 pack of BOLT  (10 a pack: 1 needed, 9 left over)'
+expect_count 25000 '^ORDER  1 x C'
+expect_count 100000 '^ORDER'
+
+# One job with 100,000 lines.
+awk 'BEGIN { print "serial 5"; for (i = 0; i < 50000; i++) print "A" i "\nD" i }' |
+  "$PROGRAM" wide.csv > out
+expect_count 50000 '^ORDER  1 x K'
+expect_count 1 '^ORDER  5000 packs of BOLT'
+
+# A chain of 100,000 replacements, and then the same chain closed into a circle.
+awk -v headings=$headings 'BEGIN {
+  print headings; print "P100000,,,,,1,,"
+  for (i = 0; i < 100000; i++) print "P" i ",P" i + 1 ",,,,,,"
+}' > chain.csv
+echo P0 | "$PROGRAM" chain.csv > out
+expect_count 1 '^ORDER  1 x P100000$'
+expect_count 100000 ' -> '
+
+echo 'P100000,P0,,,,,,' >> chain.csv
+code=0
+echo P0 | "$PROGRAM" chain.csv > out 2> err || code=$?
+test "$code" = 1
+expect_count 0 '^ORDER'
+expect_count 1 'round in a circle'
