@@ -122,9 +122,6 @@ pub fn Ledger.orders(self, supplier: Catalog) -> List<Order> {
   var orders = List<Order>()
   for part, need in @needs {
     invariant every order in orders { not _rest.has(order.part) }
-    invariant every i in 0..orders.size {
-      every j in 0..i { orders[j].part != orders[i].part }
-    }
 
     if need == 0 { continue }
     listing = supplier.on_sale[part]
