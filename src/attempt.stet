@@ -112,6 +112,9 @@ fn dead_end(supplier: Catalog, serial: Serial?, part: Str) -> Doubt {
 pub fn run(supplier: Catalog, serial: Serial?, requests: [Request]) -> Attempt {
   claim result.books.serial == serial
   claim if result.doubts.is_empty() { result.books.requests == requests }
+  claim if result.doubts.is_empty() {
+    every part, need in result.books.needs { need == 0 or supplier.on_sale.has(part) }
+  }
 
   var attempt = Attempt { books: Ledger.new(serial) }
   for request in requests {

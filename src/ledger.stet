@@ -103,7 +103,7 @@ pub spec fn supplied(orders: [Order], part: Str) -> Int {
 }
 
 pub fn Ledger.orders(self, supplier: Catalog) -> List<Order> {
-  require every part, need in @needs { need == 0 or supplier.on_sale.has(part) }
+  proved require every part, need in @needs { need == 0 or supplier.on_sale.has(part) }
 
   claim every part: PartNumber {
     supplied(result, part) == requested(@requests, part) + gained(@steps, part)
