@@ -8,6 +8,8 @@
   costs less than a missing one. The trail shows both.
 - **When two rows for a part both cover a vehicle, does the narrower or the later one win?** Neither.
   If they disagree, the part is flagged.
+- **What does a real supplier's table look like?** The spec gives no formats, so README.md's are ours.
+  A serial that ends in a letter, such as 24100001A, isn't read, since the letter's order is unknown.
 
 ## Rules that must always hold
 1. I'm never given a replacement that's meant for other serial numbers.
@@ -17,3 +19,26 @@
 4. Every number that I'm told to order is on sale today, and hasn't been replaced for my vehicle.
 5. If a trail is circular or uncertain, my old number is flagged, and nothing is ordered for it.
 6. One job never changes another's order, and only one is held at a time.
+
+## Other rules
+- A replacement that covers the vehicle is followed even if the old part is still on sale. If none
+  covers it, an old part that's on sale is ordered as it is.
+- Companions from every step of a trail are ordered, and are themselves replaced if they're old.
+- A job's lines are pooled before kits and packs are made up. Leftovers don't pass to the next job.
+- Whole kits come before single replacements, and a kit of more pieces comes before one of fewer.
+  Kits of the same size that want the same part are flagged if there isn't enough for them all.
+- A line is flagged whole, and so is every other line that leads to the same doubt. A flagged line
+  gives nothing to a kit, so the kit's other parts are replaced singly or flagged in turn.
+- A circle or an unsure row only flags a job that would use it.
+- Rows that say the same thing for overlapping ranges count as one.
+- A serial is treated as unknown if no range in the table has its series. A plain serial can't be
+  compared with a range in a series, nor the other way round, so a part that depends on that is flagged.
+- A `serial` line anywhere but first in its job is flagged, and that job's serial is then unknown,
+  since a `job` line may have been lost. Lines before the first `job` line are a job with no name.
+- A job line that can't be read is flagged, and the rest of its job goes ahead.
+- Part numbers are ASCII, with no plus, comma or semicolon. Case and repeated spaces don't matter in
+  them, but hyphens and leading zeros do. In a serial, leading zeros don't matter.
+- A part has one pack size, and a table that gives it two is refused.
+- A quantity that comes to more than 2^63 - 1 is flagged.
+- Orders are listed by part number, and then flags by line. An order's trail shows the whole job's
+  quantities at each step, and a flag's shows the table's rows as they're written.
