@@ -35,7 +35,7 @@
   compared with a range in a series, nor the other way round, so a part that depends on that is flagged.
 - A `serial` line anywhere but first in its job is flagged, and that job's serial is then unknown,
   since a `job` line may have been lost. Lines before the first `job` line are a job with no name.
-- A job line that can't be read is flagged, and the rest of its job goes ahead.
+- A part line that can't be read is flagged, and the rest of its job goes ahead.
 - Part numbers are ASCII, with no plus, comma or semicolon. Case and repeated spaces don't matter in
   them, but hyphens and leading zeros do. In a serial, leading zeros don't matter.
 - A part has one pack size, and a table that gives it two is refused.
