@@ -1,101 +1,7 @@
-// Tries made-up tables and jobs against a slow, plain reading of the spec. The model shares no code
-// with the program, which gets each table and job as text.
-import random { Rng }
-import ./planner { Plan }
-import ./report
-import ./samples { catalog_of, job_of }
-
-const part_count = 9
-
-// Parts are numbered from 0, and a part that's wanted twice is listed twice.
-data Rule {
-  takes: List<Int>,
-  gives: List<Int>,
-  needs: List<Int>,
-  first: Int?,
-  last: Int?,
-  is_unsure: Bool,
-}
-
-data Line { part: Int, quantity: Int }
-data World { rules: List<Rule>, pack_sizes: List<Int?>, serial: Int?, lines: List<Line> }
-
-// Most rules lead to higher numbers, or nearly every trail would be a circle.
-fn parts_after(edit rng: Rng, after: Int, count: Int) -> List<Int> {
-  low = if rng.below(15) == 0 { 0 } else { after + 1 }
-  List.filled_by(count, _ => low + rng.below(part_count - low))
-}
-
-fn sometimes(edit rng: Rng, one_in: Int, value: Int) -> Int? {
-  if rng.below(one_in) == 0 { value } else { none }
-}
-
-fn make_rule(edit rng: Rng, most_pieces: Int) -> Rule {
-  takes = List.filled_by(1 + rng.below(most_pieces), _ => Int(rng.below(part_count - 3)))
-  highest = takes.max() else panic("a rule takes something")
-  first = rng.below(4)
-  last = first + rng.below(3)
-  gives = 1 + rng.below(3)
-  needs = rng.below(2)
-  Rule {
-    takes,
-    gives: parts_after(edit rng, highest, gives),
-    needs: parts_after(edit rng, highest, needs),
-    first: sometimes(edit rng, 3, first),
-    last: sometimes(edit rng, 3, last),
-    is_unsure: rng.below(15) == 0,
-  }
-}
-
-fn make_world(edit rng: Rng, most_pieces: Int) -> World {
-  World {
-    rules: List.filled_by(rng.below(9), _ => make_rule(edit rng, most_pieces)),
-    pack_sizes: List.filled_by(part_count, _ => if rng.below(8) == 0 {
-      none
-    } else {
-      some(1 + rng.below(4))
-    }),
-    serial: if rng.below(8) == 0 { none } else { some(Int(rng.below(6))) },
-    lines: List.filled_by(rng.below(12), _ => Line {
-      part: rng.below(6),
-      quantity: 1 + rng.below(4),
-    }),
-  }
-}
-
-fn cell(pieces: [Int]) -> Text {
-  Set.of(pieces).map(part => "{pieces.count(piece => piece == part)} x P{part}").join(" + ")
-}
-
-fn optional(number: Int?) -> Text { number.map(value => "{value}") else "" }
-
-// A rule's line in the table is its index plus 2, and so is a job line's.
-fn World.run(self) -> (Plan, Text) {
-  var rows = @rules.map(rule => {
-    "{cell(rule.takes)},{cell(rule.gives)},{cell(rule.needs)},{optional(rule.first)},"
-      + "{optional(rule.last)},,{if rule.is_unsure { "yes" } else { "" }}"
-  })
-
-  for part, size in @pack_sizes {
-    if size is some(pieces) { rows.push("P{part},,,,,{pieces}") }
-  }
-
-  var lines: List<Text> = [@serial.map(serial => "serial {serial}") else "job"]
-  for line in @lines { lines.push("{line.quantity} x P{line.part}") }
-
-  supplier = catalog_of(rows.map(row => row[..]))
-  job = job_of(lines.map(line => line[..]))
-  plan = planner.plan(supplier, job)
-  text = report.job_text(supplier, job, plan)
-  (plan, text)
-}
-
-fn World.surely_covers(self, rule: Rule) -> Bool {
-  serial = @serial else return rule.first is none and rule.last is none
-  (rule.first else serial) <= serial <= (rule.last else serial)
-}
-
-fn World.may_cover(self, rule: Rule) -> Bool { @serial is none or @surely_covers(rule) }
+// Tries made-up tables and jobs against a slow, plain reading of the spec, which shares no code
+// with the program.
+import random
+import ./worlds { Rule, Vehicle, World, lines_starting, make_world, part_count }
 
 // With no kits, each piece can be followed alone. This is none if its trail is in doubt.
 fn World.follow(self, part: Int, passed: [Int]) -> List<Int>? {
@@ -132,10 +38,6 @@ fn World.order_lines(self, needs: [Int]) -> List<Text> {
   }
 
   lines
-}
-
-fn lines_starting(text: Str, word: Str) -> List<Text> {
-  text.lines().filter(line => line.starts_with(word)).map(line => "{line}")
 }
 
 test "without kits, the orders and flags are those of following each piece alone" (seed: u64) {
@@ -206,16 +108,20 @@ test "with kits, a table that leaves no room for doubt flags nothing" (seed: u64
     world = make_world(edit rng, 3)
     var rules = List<Rule>()
     for rule in world.rules {
+      // A range in a series and a plain one can't both be compared with the vehicle's serial.
+      can_compare = rules.all(other => other.series.is_empty() == rule.series.is_empty())
       leads_on = (rule.gives + rule.needs).all(part => rule.takes.all(taken => taken < part))
       has_rival = rules.any(other => {
         other.takes.size == rule.takes.size and other.takes.any(part => rule.takes.has(part))
       })
 
-      if leads_on and not has_rival and not rule.is_unsure { rules.push(rule) }
+      if can_compare and leads_on and not has_rival and not rule.is_unsure { rules.push(rule) }
     }
 
     pack_sizes = world.pack_sizes.map(size => some(size else 1))
-    (plan, _) = World { ..world, rules, pack_sizes, serial: world.serial else 0 }.run()
+    series = rules.first_where(rule => rule.has_range())?.series else ""
+    serial = Vehicle { series, number: world.serial?.number else 0 }
+    (plan, _) = World { ..world, rules, pack_sizes, serial }.run()
     expect plan.flags.is_empty()
   }
 }
@@ -229,4 +135,27 @@ test "the made-up jobs use kits, and reach every doubt but an overflow" {
   }
 
   expect reasons.size == 7 and kits >= 50
+}
+
+test "the made-up vehicles meet ranges in their own series, in another, and of another form" {
+  var rng = random.new(1), seen = Set<Text>()
+  for _ in 0..200 {
+    world = make_world(edit rng, 1)
+    vehicle = world.serial else continue
+    if vehicle.series.is_empty() { continue }
+    for rule in world.rules {
+      if not rule.has_range() or not world.lines.any(line => rule.takes == [line.part]) { continue }
+      seen.add(
+        if not world.knows_series(vehicle.series) {
+          "unknown series"
+        } else if rule.series == vehicle.series {
+          if world.surely_covers(rule) { "inside" } else { "outside" }
+        } else {
+          if rule.series.is_empty() { "plain range" } else { "another series" }
+        }
+      )
+    }
+  }
+
+  expect seen.size == 5
 }

@@ -1,0 +1,155 @@
+// Makes up tables and jobs, and says what their rows mean. The program gets each of them as text,
+// and shares no code with what's here.
+import random { Rng }
+import ./planner { Plan }
+import ./report
+import ./samples { catalog_of, job_of }
+
+pub const part_count = 9
+
+// Parts are numbered from 0, and a part that's wanted twice is listed twice.
+pub data Rule {
+  takes: List<Int>,
+  gives: List<Int>,
+  needs: List<Int>,
+  series: Text,
+  first: Int?,
+  last: Int?,
+  is_unsure: Bool,
+}
+
+pub data Vehicle { series: Text, number: Int }
+pub data Line { part: Int, quantity: Int }
+pub data World { rules: List<Rule>, pack_sizes: List<Int?>, serial: Vehicle?, lines: List<Line> }
+
+// The series that one table may use. A plain serial's is "".
+const table_series: List<List<Text>> = [[""], [""], ["FJ40"], ["FJ40", "FJ45"], ["", "FJ4", "FJ40"]]
+
+// No table knows the last of these.
+const all_series: List<Text> = ["", "FJ4", "FJ40", "FJ45", "HJ47"]
+
+// Most rules lead to higher numbers, or nearly every trail would be a circle.
+fn parts_after(edit rng: Rng, after: Int, count: Int) -> List<Int> {
+  low = if rng.below(15) == 0 { 0 } else { after + 1 }
+  List.filled_by(count, _ => low + rng.below(part_count - low))
+}
+
+fn sometimes(edit rng: Rng, one_in: Int, value: Int) -> Int? {
+  if rng.below(one_in) == 0 { value } else { none }
+}
+
+fn make_rule(edit rng: Rng, most_pieces: Int, series: [Text]) -> Rule {
+  takes = List.filled_by(1 + rng.below(most_pieces), _ => Int(rng.below(part_count - 3)))
+  highest = takes.max() else panic("a rule takes something")
+  first = rng.below(4)
+  last = first + rng.below(3)
+  gives = 1 + rng.below(3)
+  needs = rng.below(2)
+  Rule {
+    takes,
+    gives: parts_after(edit rng, highest, gives),
+    needs: parts_after(edit rng, highest, needs),
+    series: series[rng.below(series.size)],
+    first: sometimes(edit rng, 3, first),
+    last: sometimes(edit rng, 3, last),
+    is_unsure: rng.below(15) == 0,
+  }
+}
+
+fn make_vehicle(edit rng: Rng, usual_series: [Text]) -> Vehicle? {
+  if rng.below(8) == 0 { return none }
+
+  series = if rng.below(5) == 0 { all_series[..] } else { usual_series }
+  Vehicle { series: series[rng.below(series.size)], number: rng.below(6) }
+}
+
+fn make_lines(edit rng: Rng) -> List<Line> {
+  List.filled_by(rng.below(12), _ => Line { part: rng.below(6), quantity: 1 + rng.below(4) })
+}
+
+pub fn make_world(edit rng: Rng, most_pieces: Int) -> World {
+  series = table_series[rng.below(table_series.size)]
+  World {
+    rules: List.filled_by(rng.below(9), _ => make_rule(edit rng, most_pieces, series)),
+    pack_sizes: List.filled_by(part_count, _ => if rng.below(8) == 0 {
+      none
+    } else {
+      some(1 + rng.below(4))
+    }),
+    serial: make_vehicle(edit rng, series),
+    lines: make_lines(edit rng),
+  }
+}
+
+pub fn Rule.has_range(self) -> Bool { @first is not none or @last is not none }
+
+pub fn World.surely_covers(self, rule: Rule) -> Bool {
+  if not rule.has_range() { return true }
+
+  Vehicle { series, number } = @serial else return false
+  series == rule.series and (rule.first else number) <= number <= (rule.last else number)
+}
+
+pub fn World.knows_series(self, series: Str) -> Bool {
+  @rules.any(rule => rule.has_range() and rule.series == series)
+}
+
+pub fn World.may_cover(self, rule: Rule) -> Bool {
+  vehicle = @serial else return true
+  can_compare = @knows_series(vehicle.series) and (vehicle.series == "") == (rule.series == "")
+  @surely_covers(rule) or not can_compare
+}
+
+fn cell(pieces: [Int]) -> Text {
+  Set.of(pieces).map(part => "{pieces.count(piece => piece == part)} x P{part}").join(" + ")
+}
+
+// Writes a serial in one of the ways that people do, which `style` chooses.
+fn spell(series: Str, number: Int?, style: Int) -> Text {
+  digits = (number else return "").zero_pad(1 + style % 4)
+  if series.is_empty() { return digits }
+
+  match style % 3 {
+    0 => "{series}-{digits}"
+    1 => "{series.lower_ascii()} {digits}"
+    else => "{series}/{digits}"
+  }
+}
+
+// A rule's line in the table is its index plus 2.
+pub fn World.table_rows(self) -> List<Text> {
+  var rows = List<Text>()
+  for index, rule in @rules {
+    range = "{spell(rule.series, rule.first, index)},{spell(rule.series, rule.last, index + 1)}"
+    unsure = if rule.is_unsure { "yes" } else { "" }
+    rows.push("{cell(rule.takes)},{cell(rule.gives)},{cell(rule.needs)},{range},,{unsure}")
+  }
+
+  for part, size in @pack_sizes {
+    if size is some(pieces) { rows.push("P{part},,,,,{pieces}") }
+  }
+
+  rows
+}
+
+// A line's number in the job is its index plus 2.
+pub fn World.job_lines(self) -> List<Text> {
+  first = @serial.map(it => "serial {spell(it.series, it.number, @lines.size)}") else "job"
+  var lines: List<Text> = [first]
+  for line in @lines { lines.push("{line.quantity} x P{line.part}") }
+  lines
+}
+
+pub fn World.run(self) -> (Plan, Text) {
+  rows = @table_rows()
+  lines = @job_lines()
+  supplier = catalog_of(rows.map(row => row[..]))
+  job = job_of(lines.map(line => line[..]))
+  plan = planner.plan(supplier, job)
+  text = report.job_text(supplier, job, plan)
+  (plan, text)
+}
+
+pub fn lines_starting(text: Str, word: Str) -> List<Text> {
+  text.lines().filter(line => line.starts_with(word)).map(line => "{line}")
+}
