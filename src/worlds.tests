@@ -100,8 +100,8 @@ pub fn World.may_cover(self, rule: Rule) -> Bool {
   @surely_covers(rule) or not can_compare
 }
 
-fn cell(pieces: [Int]) -> Text {
-  Set.of(pieces).map(part => "{pieces.count(piece => piece == part)} x P{part}").join(" + ")
+fn cell(pieces: [Int], times: Int = 1) -> Text {
+  Set.of(pieces).map(part => "{times * pieces.count(it => it == part)} x P{part}").join(" + ")
 }
 
 // Writes a serial in one of the ways that people do, which `style` chooses.
@@ -152,4 +152,59 @@ pub fn World.run(self) -> (Plan, Text) {
 
 pub fn lines_starting(text: Str, word: Str) -> List<Text> {
   text.lines().filter(line => line.starts_with(word)).map(line => "{line}")
+}
+
+// A line of the output that begins at the margin, and the indented lines below it.
+pub data Entry { heading: Text, details: List<Text> }
+
+pub fn entries_starting(text: Str, word: Str) -> List<Entry> {
+  var entries = List<Entry>()
+  for line in text.lines() {
+    if line.starts_with(" ") {
+      entries[entries.size - 1].details.push(line.trim())
+    } else {
+      entries.push(Entry { heading: line, details: [] })
+    }
+  }
+
+  entries.filter(entry => entry.heading.starts_with(word))
+}
+
+fn serial_text(series: Str, number: Int) -> Text {
+  if series.is_empty() { "{number}" } else { "{series}-{number}" }
+}
+
+pub Vehicle is Shown {
+  fn text(self) -> Text { serial_text(@series, @number) }
+}
+
+// How a trail should show this rule, used this many times.
+pub fn World.rule_text(self, index: Int, times: Int = 1) -> Text {
+  rule = @rules[index]
+  companions = if rule.needs.is_empty() { "" } else { " with {cell(rule.needs, times)}" }
+  first = rule.first.map(number => serial_text(rule.series, number))
+  last = rule.last.map(number => serial_text(rule.series, number))
+  range = match (first, last) {
+    (some(low), some(high)) => ", serials {low} to {high}"
+    (some(low), none) => ", serials from {low}"
+    (none, some(high)) => ", serials up to {high}"
+    (none, none) => ""
+  }
+
+  "{cell(rule.takes, times)} -> {cell(rule.gives, times)}{companions}"
+    + "  (table line {index + 2}{range}{if rule.is_unsure { ", unsure" } else { "" }})"
+}
+
+pub fn World.line_text(self, index: Int) -> Text {
+  "line {index + 2}: {@lines[index].quantity} x P{@lines[index].part}"
+}
+
+pub fn World.is_flagged(self, index: Int, text: Str) -> Bool {
+  text.lines().has("FLAG   {@line_text(index)}")
+}
+
+// The first part that a line of the output names.
+pub fn part_named(line: Str) -> Int {
+  word = line.words().first_where(word => word.starts_with("P")) else panic("it names a part")
+  word[1..].to_int() else panic("a part has a number")
 }
