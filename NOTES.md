@@ -4,6 +4,9 @@
 - **Should a whole kit be ordered for a job that needs only some of it?** The spec allows no surplus
   but pack leftovers, so it isn't. A part that comes no other way is flagged, and the flag names the
   kit. A table that wants the kit ordered anyway can give that part a row of its own.
+- **If leaving out one flagged line would clear another, which should go?** When both doubts hang on
+  kits, both lines are flagged, since choosing is a guess. Rarely, then, a part is flagged for a short
+  kit that the printed order could complete, as a flagged line had drawn its parts into a larger kit.
 - **Does a companion that the job also lists count once or twice?** Twice, since a spare adapter
   costs less than a missing one. The trail shows both.
 - **When two rows for a part both cover a vehicle, does the narrower or the later one win?** Neither.
@@ -29,6 +32,8 @@
   Kits of the same size that want the same part are flagged if there isn't enough for them all.
 - A line is flagged whole, and so is every other line that leads to the same doubt. A flagged line
   gives nothing to a kit, so the kit's other parts are replaced singly or flagged in turn.
+- Lines that come to a doubt with no kit on the way are set aside first, so they never put a kit in
+  doubt. Lines whose doubts hang on kits are then flagged together.
 - A circle or an unsure row only flags a job that would use it.
 - Rows that say the same thing for overlapping ranges count as one.
 - A serial is treated as unknown if no range in the table has its series. A plain serial can't be

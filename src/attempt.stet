@@ -21,7 +21,19 @@ pub table Reason | message: Str {
 // Why a trail stops at a part, with the rows that a person would want to check.
 pub data Doubt { reason: Reason, rows: List<Row> = [] }
 
-pub data Attempt { books: Ledger, doubts: Map<PartNumber, Doubt> = Map() }
+pub data Attempt {
+  books: Ledger,
+  kit_parts: Set<PartNumber>,
+  doubts: Map<PartNumber, Doubt> = Map(),
+}
+
+// Whether another line, by adding to a kit, could have changed what became of this part.
+pub fn Attempt.depends_on_kit(self, part: Str) -> Bool {
+  if @kit_parts.has(part) { return true }
+
+  doubt = @doubts.get(part) else return false
+  doubt.reason == :circular and doubt.rows.any(row => row.is_kit())
+}
 
 // How many times over the job has this row's old parts. A part that's in doubt goes no further.
 fn Attempt.whole_sets(self, row: Row) -> Int {
@@ -116,12 +128,12 @@ pub fn run(supplier: Catalog, serial: Serial?, requests: [Request]) -> Attempt {
     every part, need in result.books.needs { need == 0 or supplier.on_sale.has(part) }
   }
 
-  var attempt = Attempt { books: Ledger.new(serial) }
+  path = route.find(supplier, serial, requests.map(request => request.item.part))
+  var attempt = Attempt { books: Ledger.new(serial), kit_parts: path.kit_parts() }
   for request in requests {
     attempt.books.request(request) catch e { attempt.doubts[e.part] = Doubt { reason: :too_many } }
   }
 
-  path = route.find(supplier, serial, requests.map(request => request.item.part))
   for group in path.groups {
     // One row may complete a larger kit in its group, so the search starts again after each.
     while group.find_where(index => attempt.whole_sets(path.rows[index]) > 0) is some(at) {

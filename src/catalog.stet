@@ -23,6 +23,8 @@ pub fn Replacement.pieces_taken(self) -> i128 {
   @old_parts.values().sum(quantity => i128(quantity))
 }
 
+pub fn Replacement.is_kit(self) -> Bool { @pieces_taken() > 1 }
+
 // A row that puts a part on sale.
 pub data Listing { line: Int, pack_size: Quantity, note: Text }
 

@@ -1,7 +1,9 @@
 // Checks the flags on made-up jobs with kits, from what's printed and the table alone.
 import random
 import ./attempt { Reason }
-import ./worlds { Entry, Rule, World, entries_starting, make_world, part_count, part_named }
+import ./worlds {
+  Entry, Line, Rule, World, entries_starting, lines_starting, make_world, part_count, part_named,
+}
 
 // A printed flag. Its rows are given by their rules' indexes.
 data PrintedFlag { part: Int, trail: List<Int>, stopped_at: Int, reason: Reason, rows: List<Int> }
@@ -183,4 +185,34 @@ test "the made-up jobs have lines beyond doubt that go into kits, beside lines t
   }
 
   expect jobs >= 10
+}
+
+// Returns what's ordered with its trails, and which lines are flagged.
+fn World.outcome(self) -> (List<Entry>, List<Text>) {
+  (_, text) = @run()
+  (entries_starting(text, "ORDER"), lines_starting(text, "FLAG"))
+}
+
+test "a line with a dead end of its own changes nothing for the other lines" (seed: u64) {
+  var rng = random.new(seed)
+  for _ in 0..10 {
+    world = make_world(edit rng, 3)
+
+    // The table has neither of the two parts after its last, so the first leads to a dead end.
+    gives = List.filled_by(1 + rng.below(4), _ => Int(rng.below(6))) + [part_count + 1]
+    rule = Rule {
+      takes: [part_count],
+      gives,
+      needs: [],
+      series: "",
+      first: none,
+      last: none,
+      is_unsure: false,
+    }
+
+    lines = world.lines + [Line { part: part_count, quantity: 1 }]
+    longer = World { ..world, rules: world.rules + [rule], lines }
+    (orders, flags) = world.outcome()
+    expect longer.outcome() == (orders, flags + ["FLAG   {longer.line_text(lines.size - 1)}"])
+  }
 }

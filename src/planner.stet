@@ -11,20 +11,34 @@ pub data Flag { request: Request, trail: List<Row>, stopped_at: PartNumber, doub
 
 pub data Plan { filled: List<Request>, steps: List<Step>, orders: List<Order>, flags: List<Flag> }
 
-// The next step on the way from a part to one that's in doubt.
-data Link { row: Row, next: PartNumber }
+// The next step on the way from a part to one that's in doubt, which may be the part itself.
+type Link = in_doubt | replaced(row: Row, next: PartNumber)
 
-fn links_to_doubts(tried: Attempt) -> Map<PartNumber, Link> {
+// Has an entry for each part that leads to a doubt, by way of parts that all pass `can_pass`.
+fn links_to_doubts(tried: Attempt, can_pass: fn(Str) -> Bool) -> Map<PartNumber, Link> {
   var links = Map<PartNumber, Link>()
+  for part, _ in tried.doubts {
+    if can_pass(part) { links[part] = :in_doubt }
+  }
+
   for step in reverse tried.books.steps {
     outputs = step.row.outputs()
-    next = outputs.first_where(part => tried.doubts.has(part) or links.has(part)) else continue
+    next = outputs.first_where(part => links.has(part)) else continue
     for part, _ in step.row.old_parts {
-      if not links.has(part) { links[part] = Link { row: step.row, next } }
+      if not links.has(part) and can_pass(part) { links[part] = :replaced(step.row, next) }
     }
   }
 
   links
+}
+
+// A line that comes to a doubt with no kit on the way is flagged whatever else the job has. Such
+// lines go first, since what they gave to kits may be all that puts the other lines in doubt.
+fn links_to_flag(tried: Attempt, open: [Request]) -> Map<PartNumber, Link> {
+  links = links_to_doubts(tried, part => not tried.depends_on_kit(part))
+  if open.any(request => links.has(request.item.part)) { return links }
+
+  links_to_doubts(tried, _ => true)
 }
 
 fn flag_for(request: Request, tried: Attempt, links: Map<PartNumber, Link>) -> Flag? {
@@ -32,13 +46,12 @@ fn flag_for(request: Request, tried: Attempt, links: Map<PartNumber, Link>) -> F
 
   var part = copy request.item.part, trail = List<Row>()
   loop {
-    if tried.doubts.get(part) is some(doubt) {
-      return Flag { request, trail, stopped_at: part, doubt }
-    }
-
     link = try links.get(part)
-    trail.push(link.row)
-    part = link.next
+    :replaced(row, next) = link
+      else return Flag { request, trail, stopped_at: part, doubt: tried.doubts[part] }
+
+    trail.push(row)
+    part = next
   }
 }
 
@@ -85,7 +98,7 @@ pub fn plan(supplier: Catalog, job: Job) -> Plan {
       }
     }
 
-    links = links_to_doubts(tried)
+    links = links_to_flag(tried, open)
     var rest = List<Request>()
     for at, request in open {
       invariant every line: Request {

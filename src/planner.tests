@@ -126,6 +126,14 @@ test "a flagged line gives nothing to a kit" {
   expect outcome(["C,A + X", "A + B,KIT"], "B KIT", ["C", "B"]) == "1 B; C: dead_end at X"
 }
 
+test "a line with a doubt of its own doesn't put a kit in doubt for the other lines" {
+  expect outcome(["C,A + X", "A + B,KIT"], "B KIT", ["A", "B", "C"]) == "1 KIT; C: dead_end at X"
+  expect outcome(["C,A + X", each("A + B,KIT", "A + B,KIT,,,,,yes")], "B", ["B", "C"])
+    == "1 B; C: dead_end at X"
+  expect outcome(["E,C + X", "A + B,K2", "B + C + D,K3"], "B D K2 K3", ["A", "B", "D", "E"])
+    == "1 D; 1 K2; E: dead_end at X"
+}
+
 test "a kit on a circle only flags the jobs that would use it" {
   rows: List<Str> = ["A + B,KIT", "KIT,A + B"]
   expect outcome(rows, "A B", ["A"]) == "1 A"

@@ -104,6 +104,11 @@ pub fn Route.rows_taking(self, part: Str) -> [Int] {
   @takers[part]
 }
 
+// The parts whose fate may depend on what else the job has.
+pub fn Route.kit_parts(self) -> Set<PartNumber> {
+  Set.of(@rows.filter(row => row.is_kit()).flat_map(row => row.old_parts.keys()))
+}
+
 // Returns the rows that lead from this one back to itself, or nothing if it's on no circle.
 pub fn Route.circle_through(self, index: Size) -> List<Row> {
   nodes = @components.members(@components.labels[index])
