@@ -61,6 +61,15 @@ fn Job.add_request(edit self, take source: Source, text: Str) {
 
 // Returns the job before this line, if this line starts another.
 pub fn Reader.add_line(edit self, bytes: [u8]) -> Job? {
+  // A job is handed over as it stood, and the next one has nothing from it.
+  claim if result is not none {
+    identical(result, old @job)
+      and @job is some(next)
+      and next.serial is none
+      and next.requests.is_empty()
+      and next.unreadable.is_empty()
+  }
+
   @line += 1
   whole = bytes.utf8_lossy()
   if after_keyword(whole.trim(), "job") is some(name) { return replace(edit @job, Job { name }) }

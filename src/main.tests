@@ -1,6 +1,8 @@
 // These tests run the real main on a simulated machine.
+import random { Rng }
 import server/scenarios { CommandResult, becomes_true, run_command, start_command }
 import ./samples { table_text }
+import ./worlds { World, lines_starting, make_world }
 
 const early_job = "job Early\nserial 99\nA\n"
 const early_order = "JOB    Early, serial 99\nORDER  1 x A\n         line 3: A\n\n"
@@ -33,6 +35,54 @@ test "each job has its own serial and its own packs" with scenarios {
         "ORDER  1 pack of B  (10 a pack: 1 needed, 9 left over)",
         "FLAG   line 10: A",
       ]
+  })
+}
+
+// Lines that a job may have by mistake, or that mean nothing.
+const odd_lines: List<Text> = ["serial 3", "serial ?", "0 x P1", "jbo Truck", "# P1", ""]
+
+fn make_job(edit rng: Rng, world: World, name: Str) -> List<Text> {
+  var lines = world.with_new_job(edit rng).job_lines()
+  if lines[0] == "job" { lines.remove(0) }
+  if rng.below(3) == 0 {
+    lines.insert(rng.below(lines.size + 1), odd_lines[rng.below(odd_lines.size)])
+  }
+
+  lines.insert(0, "job {name}")
+  lines
+}
+
+test "each job in a list gets just what it would get alone" (seed: u64) with scenarios {
+  var rng = random.new(seed)
+  world = make_world(edit rng, 3)
+  rows = world.table_rows()
+
+  // Some jobs have the same name, and the first may have no job line.
+  var list = List.filled_by(2 + rng.below(4), index => make_job(edit rng, world, "Ute {index % 2}"))
+  if rng.below(4) == 0 { list[0].remove(0) }
+
+  text = table_text(rows.map(row => row[..]))
+  files: List<(Str, [u8])> = [("table.csv", text)]
+  scenarios.run(main, autostart: false, files: files, () => {
+    var stdout = "", lines_before = 0
+    for job in list {
+      // The blank lines keep the job's line numbers as they are in the list.
+      stdout.add(run_command("table.csv", input: "\n".repeat(lines_before) + job.join("\n")).stdout)
+      lines_before += job.size
+    }
+
+    flagged = lines_starting(stdout, "FLAG").size
+    together = run_command("table.csv", input: list.flat_map(job => job).join("\n"))
+    expect together
+      == if flagged == 0 {
+        CommandResult { stdout }
+      } else {
+        CommandResult {
+          exit_code: 1,
+          stdout,
+          stderr: "renumber: {flagged.with_noun("line")} flagged\n",
+        }
+      }
   })
 }
 

@@ -81,6 +81,12 @@ pub fn make_world(edit rng: Rng, most_pieces: Int) -> World {
   }
 }
 
+// Another vehicle's job, for the same table.
+pub fn World.with_new_job(self, edit rng: Rng) -> World {
+  series = if @rules.is_empty() { all_series } else { @rules.map(rule => rule.series) }
+  World { ..self, serial: make_vehicle(edit rng, series), lines: make_lines(edit rng) }
+}
+
 pub fn Rule.has_range(self) -> Bool { @first is not none or @last is not none }
 
 pub fn World.surely_covers(self, rule: Rule) -> Bool {
