@@ -40,6 +40,7 @@
   compared with a range in a series, nor the other way round, so a part that depends on that is flagged.
 - A `serial` line anywhere but first in its job is flagged, and that job's serial is then unknown,
   since a `job` line may have been lost. Lines before the first `job` line are a job with no name.
+- A job list's lines may end with LF, CR LF or a CR alone.
 - A part line that can't be read is flagged, and the rest of its job goes ahead.
 - Part numbers are ASCII, with no plus, comma or semicolon. Case and repeated spaces don't matter in
   them, but hyphens and leading zeros do. In a serial, leading zeros don't matter.

@@ -45,7 +45,10 @@ fn run(options: Options) -> Int {
   supplier = read_table(options.supplier)
   var reader = jobs.Reader.new(), flagged = 0
   io.reader_or_stdin(options.jobs?.path()).each_line(line => {
-    if reader.add_line(line) is some(job) { flagged += write_job(supplier, job) }
+    // Old Macs end a line with a CR alone. Unsplit, a whole list would pass for one job's name.
+    for piece in line.trim_end().split('\r') {
+      if reader.add_line(piece) is some(job) { flagged += write_job(supplier, job) }
+    }
   }) catch io.Error(e) {
     fail Failure.read_failed("{e}")
   }

@@ -24,6 +24,13 @@ test "jobs come from a file or from standard input" with scenarios {
   })
 }
 
+test "no part is lost from a list whose lines end with a CR alone" with scenarios {
+  with_tool(() => {
+    expect run_command("table.csv", input: early_job.replace("\n", each("\r", "\r\r\n")))
+      == CommandResult { stdout: early_order }
+  })
+}
+
 test "each job has its own serial and its own packs" with scenarios {
   with_tool(() => {
     result = run_command("table.csv", input: "{early_job}job\nserial 100\nA\njob\nB\njob\nA\n")
