@@ -16,6 +16,15 @@ pub table RangeProblem | message: Str {
 
 const separators = ascii_set("-/ ")
 
+// Whether a serial ends as FJ40-41 200 does, with what may be a space between its thousands.
+fn has_thousands_gap(text: Str) -> Bool {
+  [.., thousands, units] = text.split_in(separators).list() else return false
+  text.ends_with(" {units}")
+    and units.size == 3
+    and 1 <= thousands.size <= 3
+    and (thousands + units).bytes.all(b => b.is_digit())
+}
+
 pub fn parse(text: Str) -> Serial? {
   if not text.bytes.all(b => b.is_letter() or b.is_digit() or separators.has(b)) { return none }
 
@@ -24,6 +33,8 @@ pub fn parse(text: Str) -> Serial? {
 
   // Without this, "41 200" would be read as number 200 in the series "41".
   if not prefix.is_empty() and not prefix.bytes.any(b => b.is_letter()) { return none }
+
+  if has_thousands_gap(text) { return none }
 
   number = try text[start..].parse_digits(10)
   Serial { series: prefix.trim_chars(separators).upper_ascii(), number }

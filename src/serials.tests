@@ -10,6 +10,13 @@ test "a serial that could be misread is refused" {
   expect parse("9223372036854775808") is none
 }
 
+test "a gap between the thousands doesn't make another series" {
+  expect parse(each("FJ40-41 200", "FJ40 1 041 200")) is none
+  expect parse_range("FJ40-41 200", "") fails :unreadable
+  expect parse("FJ40 200") == Serial { series: "FJ40", number: 200 }
+  expect parse(each("HZJ 75-200", "HZJ 75 000200")) == Serial { series: "HZJ 75", number: 200 }
+}
+
 test "a range includes both of its ends, and compares numbers and not text" {
   range = parse_range("90", "1000")
   expect range.fit(parse(each("90", "200", "1000"))) == :inside
