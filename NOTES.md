@@ -45,6 +45,7 @@
 - Part numbers are ASCII, with no plus, comma or semicolon. Case and repeated spaces don't matter in
   them, but hyphens and leading zeros do. In a serial, leading zeros don't matter.
 - A serial that may have a space between its thousands, such as FJ40-41 200, isn't read.
+- A table that spells a series in two ways, such as FJ40 and FJ-40, is refused.
 - A part has one pack size, and a table that gives it two is refused.
 - A quantity that comes to more than 2^63 - 1 is flagged.
 - Orders are listed by part number, and then flags by line. An order's trail shows the whole job's

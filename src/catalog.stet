@@ -32,6 +32,9 @@ pub type Catalog {
   pub readonly on_sale: Map<PartNumber, Listing> = Map(),
   by_old_part: Map<PartNumber, List<Row>> = Map(),
   known_series: Set<Text> = Set(),
+
+  // How each series is spelled, by its letters and digits alone.
+  spellings: Map<Text, Text> = Map(),
 }
 
 pub data Mistake { line: Int, message: Text }
@@ -113,6 +116,15 @@ fn Catalog.add_replacement(edit self, take replacement: Replacement) {
   for part, _ in row.old_parts { @by_old_part.get_or_insert(part, []).push(row) }
 }
 
+// The rows with one spelling would be ruled out for every vehicle that has the other.
+fn Catalog.check_spelling(edit self, row: csv.Reader, range: Range) {
+  :within(series, _, _) = range else return
+  first = @spellings.get_or_insert(serials.without_separators(series), series)
+  if first != series {
+    fail mistake(row, "an earlier row spells the series {series} as {first}")
+  }
+}
+
 fn Catalog.add_listing(edit self, row: csv.Reader) {
   listing = read_listing(row)
   named = bundle_in(row, "part")
@@ -132,7 +144,9 @@ fn Catalog.add_row(edit self, row: csv.Reader) {
   if cell(row, "replaced_by").is_empty() {
     @add_listing(row)
   } else {
-    @add_replacement(read_replacement(row))
+    replacement = read_replacement(row)
+    @check_spelling(row, replacement.serials)
+    @add_replacement(replacement)
   }
 }
 

@@ -42,6 +42,12 @@ test "the table can place only the series that it mentions" {
   expect not supplier.can_place(Serial { series: each("", "FJ"), number: 5 })
 }
 
+test "a series is spelled one way" {
+  other = each("FJ-40", "FJ 40", "FJ/40")
+  expect mistakes_in(samples.table_text(["A,B,,fj40 100", "C,D,,FJ40/7", "E,F,,,{other}-9"]))
+    == ["4: an earlier row spells the series {other} as FJ40"]
+}
+
 test "a row that could be misread is refused" {
   expect mistake_in_row(",B") == "2: part is empty"
   expect mistake_in_row("A") == "2: a row needs either replaced_by or pack"

@@ -40,6 +40,9 @@ pub fn parse(text: Str) -> Serial? {
   Serial { series: prefix.trim_chars(separators).upper_ascii(), number }
 }
 
+// FJ40, FJ-40 and FJ 40 all give FJ40.
+pub fn without_separators(series: Str) -> Text { series.split_in(separators).list().join("") }
+
 fn parse_end(text: Str) -> Serial? {
   if text.is_empty() { return none }
   serial = parse(text) else fail RangeProblem.unreadable
