@@ -1,5 +1,5 @@
 // One pass along a job's route, which makes every replacement that's certain and notes the rest.
-import ./catalog { Catalog, Row }
+import ./catalog { Catalog, Row, includes }
 import ./jobs { Request }
 import ./ledger { Ledger, Step }
 import ./parts { PartNumber, Quantity }
@@ -99,6 +99,10 @@ fn Attempt.try_row(edit self, path: Route, index: Size) {
 
   claim @books.serial == old @books.serial and @books.requests == old @books.requests
   claim @doubts.size >= old @doubts.size
+  claim every step in @books.steps {
+    identical(step.row, path.rows[index])
+      or any earlier in old @books.steps { identical(earlier, step) }
+  }
 
   row = path.rows[index]
   times = Quantity.of(@whole_sets(row)) else panic("only a row with a whole set is tried")
@@ -123,6 +127,7 @@ fn dead_end(supplier: Catalog, serial: Serial?, part: Str) -> Doubt {
 
 pub fn run(supplier: Catalog, serial: Serial?, requests: [Request]) -> Attempt {
   claim result.books.serial == serial
+  claim every step in result.books.steps { includes(supplier.rows, step.row) }
   claim if result.doubts.is_empty() { result.books.requests == requests }
   claim if result.doubts.is_empty() {
     every part, need in result.books.needs { need == 0 or supplier.on_sale.has(part) }

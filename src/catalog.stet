@@ -28,7 +28,15 @@ pub fn Replacement.is_kit(self) -> Bool { @pieces_taken() > 1 }
 // A row that puts a part on sale.
 pub data Listing { line: Int, pack_size: Quantity, note: Text }
 
+// Whether this very row is among them, with its line, its range and all of its companions.
+pub spec fn includes(rows: [Row], row: Row) -> Bool {
+  any listed in rows { identical(listed, row) }
+}
+
 pub type Catalog {
+  // Every replacement that was read. Claims speak of these, and code finds them in `by_old_part`.
+  pub readonly rows: ProofOnly<List<Row>> = proof_only([]),
+
   pub readonly on_sale: Map<PartNumber, Listing> = Map(),
   by_old_part: Map<PartNumber, List<Row>> = Map(),
   known_series: Set<Text> = Set(),
@@ -36,6 +44,14 @@ pub type Catalog {
   // How each series is spelled, by its letters and digits alone.
   spellings: Map<Text, Text> = Map(),
 }
+  // The index has only the table's rows, and has each of them under every part that it takes.
+  claim every part, found in @by_old_part {
+    every row in found { includes(@rows, row) and row.old_parts.has(part) }
+  }
+
+  claim every row in @rows {
+    every part, _ in row.old_parts { @by_old_part.has(part) and includes(@by_old_part[part], row) }
+  }
 
 pub data Mistake { line: Int, message: Text }
 pub data BadTable { mistakes: List<Mistake> }
@@ -48,6 +64,10 @@ const columns: List<Text> = [
 // The rows that replace this part, alone or in a kit, for any vehicle and in the table's order.
 pub fn Catalog.rows_replacing(self, part: Str) -> [Row] {
   from self
+  claim every row in result { includes(@rows, row) and row.old_parts.has(part) }
+  claim every row in @rows {
+    if row.old_parts.has(part) { includes(result, row) }
+  }
 
   if @by_old_part.get(part) is some(rows) { rows } else { [] }
 }
@@ -111,9 +131,24 @@ fn read_listing(row: csv.Reader) -> Listing {
 }
 
 fn Catalog.add_replacement(edit self, take replacement: Replacement) {
+  claim identical(@rows, old @rows + [Frozen.of(old replacement)])
+
   if replacement.serials is :within(series, _, _) { @known_series.add(series) }
   row = Frozen.of(replacement)
-  for part, _ in row.old_parts { @by_old_part.get_or_insert(part, []).push(row) }
+  @rows = proof_only(@rows + [row])
+  spec before = @by_old_part
+  for part, _ in row.old_parts {
+    invariant every other: PartNumber {
+      if row.old_parts.has(other) and not _rest.has(other) {
+        @by_old_part.has(other)
+          and identical(@by_old_part[other], (before.get(other) else []) + [row])
+      } else {
+        identical(@by_old_part.get(other), before.get(other))
+      }
+    }
+
+    @by_old_part.get_or_insert(part, []).push(row)
+  }
 }
 
 // The rows with one spelling would be ruled out for every vehicle that has the other.

@@ -74,7 +74,7 @@ pub fn Ledger.replace(edit self, step: Step) {
   require every part, quantity in step.row.old_parts { step.times <= @need(part) / quantity }
 
   claim @serial == old @serial and @requests == old @requests
-  claim if fails { identical(self, old self) }
+  claim if fails { identical(self, old self) } else { identical(@steps, old @steps + [step]) }
 
   touched = step.row.old_parts.keys() + step.row.new_parts.keys() + step.row.companions.keys()
   after = touched.map(part => @need_after(step, part))

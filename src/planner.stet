@@ -1,6 +1,6 @@
 // Turns a job into orders and flags.
 import ./attempt { Attempt, Doubt }
-import ./catalog { Catalog, Row }
+import ./catalog { Catalog, Row, includes }
 import ./jobs { Job, Request }
 import ./ledger { Order, Step, gained, requested, supplied }
 import ./parts { PartNumber }
@@ -62,6 +62,9 @@ spec fn copies(line: Request, requests: [Request], flags: [Flag]) -> Int {
 // Half of a replacement is no use, so a line whose trail reaches any doubt is flagged whole, and
 // the job is worked out again without it.
 pub fn plan(supplier: Catalog, job: Job) -> Plan {
+  // Every replacement is a row of the supplier's, just as it was read.
+  claim every step in result.steps { includes(supplier.rows, step.row) }
+
   // No replacement is for other serials, or is one that the table is unsure of.
   claim every step in result.steps {
     is_within(job.serial, step.row.serials) and not step.row.is_unsure

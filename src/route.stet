@@ -1,6 +1,6 @@
 // Finds the rows that a job might use, the order to try them in, and those that form circles.
 import graph { Components, Graph }
-import ./catalog { Catalog, Row }
+import ./catalog { Catalog, Row, includes }
 import ./parts { PartNumber }
 import ./serials { Serial }
 
@@ -39,7 +39,9 @@ fn reachable_rows(
   serial: Serial?,
   edit reached: Map<PartNumber, List<Int>>,
 ) -> List<Row> {
-  claim every row in result { row.serials.fit(serial) != :outside }
+  claim every row in result {
+    includes(supplier.rows, row) and row.serials.fit(serial) != :outside
+  }
 
   var rows = List<Row>(), visited = 0
   while visited < reached.size {
@@ -65,6 +67,7 @@ fn reachable_rows(
 
 pub fn find(supplier: Catalog, serial: Serial?, starts: [PartNumber]) -> Route {
   claim result.serial == serial
+  claim every row in result.rows { includes(supplier.rows, row) }
 
   var takers = Map.of(starts, part => (part, List<Int>()))
 
