@@ -3,7 +3,7 @@ import ./catalog { Catalog, Row, includes }
 import ./jobs { Request }
 import ./ledger { Ledger, Step }
 import ./parts { PartNumber, Quantity }
-import ./route { Route }
+import ./route { Route, is_complete }
 import ./serials { Serial }
 
 // Each message follows a part number.
@@ -35,8 +35,14 @@ pub fn Attempt.depends_on_kit(self, part: Str) -> Bool {
   doubt.reason == :circular and doubt.rows.any(row => row.is_kit())
 }
 
+pub spec fn has_set(books: Ledger, row: Row) -> Bool {
+  every part, quantity in row.old_parts { books.need(part) >= quantity }
+}
+
 // How many times over the job has this row's old parts. A part that's in doubt goes no further.
 fn Attempt.whole_sets(self, row: Row) -> Int {
+  claim if @doubts.is_empty() { (result > 0) == has_set(@books, row) }
+
   if row.old_parts.any((part, _) => @doubts.has(part)) { return 0 }
 
   sets = row.old_parts.map((part, quantity) => @books.need(part) / quantity)
@@ -93,12 +99,19 @@ fn Attempt.hold_back(edit self, rows: [Row], doubt: Doubt) {
   }
 }
 
+spec fn is_on_route(books: Ledger, path: Route) -> Bool {
+  every part: PartNumber {
+    if books.need(part) > 0 { path.takers.has(part) }
+  }
+}
+
 // Uses the row as often as it can, or holds back its parts. Either way, it has no whole sets left.
 fn Attempt.try_row(edit self, path: Route, index: Size) {
   proved require path.serial == @books.serial
 
   claim @books.serial == old @books.serial and @books.requests == old @books.requests
   claim @doubts.size >= old @doubts.size
+  claim if is_on_route(old @books, path) { is_on_route(@books, path) }
   claim every step in @books.steps {
     identical(step.row, path.rows[index])
       or any earlier in old @books.steps { identical(earlier, step) }
@@ -125,6 +138,42 @@ fn dead_end(supplier: Catalog, serial: Serial?, part: Str) -> Doubt {
   Doubt { reason: if rows.is_empty() { :dead_end } else { :out_of_range }, rows }
 }
 
+// Tries rows until none has a whole set left.
+fn Attempt.follow(edit self, path: Route) {
+  proved require path.serial == @books.serial and is_on_route(@books, path)
+
+  claim @books.serial == old @books.serial and @books.requests == old @books.requests
+  claim @doubts.size >= old @doubts.size
+  claim is_on_route(@books, path)
+  claim every step in @books.steps {
+    includes(path.rows, step.row) or any earlier in old @books.steps { identical(earlier, step) }
+  }
+
+  claim if @doubts.is_empty() {
+    every row in path.rows { not has_set(@books, row) }
+  }
+
+  for group in path.groups {
+    // One row may complete a larger kit in its group, so the search starts again after each.
+    while group.find_where(index => @whole_sets(path.rows[index]) > 0) is some(at) {
+      @try_row(path, group[at])
+    }
+  }
+
+  // The groups' order rests on a library that's only tested. It should leave nothing for this loop,
+  // which makes sure that no replaced number is ordered whatever the order was.
+  while path.rows.find_where(row => @whole_sets(row) > 0) is some(index) { @try_row(path, index) }
+}
+
+// A row that's not on the route lacks a part that the job never comes to, or repeats one that is.
+proof fn no_other_row_has_a_set(supplier: Catalog, path: Route, books: Ledger) {
+  require is_complete(path.rows, supplier, path.serial, path.takers) and is_on_route(books, path)
+  require every row in path.rows { not has_set(books, row) }
+  claim every row in supplier.rows {
+    if row.serials.fit(path.serial) != :outside { not has_set(books, row) }
+  }
+}
+
 pub fn run(supplier: Catalog, serial: Serial?, requests: [Request]) -> Attempt {
   claim result.books.serial == serial
   claim every step in result.books.steps { includes(supplier.rows, step.row) }
@@ -133,18 +182,22 @@ pub fn run(supplier: Catalog, serial: Serial?, requests: [Request]) -> Attempt {
     every part, need in result.books.needs { need == 0 or supplier.on_sale.has(part) }
   }
 
+  claim if result.doubts.is_empty() {
+    every row in supplier.rows {
+      if row.serials.fit(serial) != :outside { not has_set(result.books, row) }
+    }
+  }
+
   path = route.find(supplier, serial, requests.map(request => request.item.part))
   var attempt = Attempt { books: Ledger.new(serial), kit_parts: path.kit_parts() }
   for request in requests {
+    invariant is_on_route(attempt.books, path)
+
     attempt.books.request(request) catch e { attempt.doubts[e.part] = Doubt { reason: :too_many } }
   }
 
-  for group in path.groups {
-    // One row may complete a larger kit in its group, so the search starts again after each.
-    while group.find_where(index => attempt.whole_sets(path.rows[index]) > 0) is some(at) {
-      attempt.try_row(path, group[at])
-    }
-  }
+  attempt.follow(path)
+  proof if attempt.doubts.is_empty() { no_other_row_has_a_set(supplier, path, attempt.books) }
 
   for part, need in attempt.books.needs {
     if need > 0 and not supplier.on_sale.has(part) and not attempt.doubts.has(part) {

@@ -1,7 +1,7 @@
 // The supplier's table: which numbers are on sale, and what replaces the old ones.
 import csv
 import ./parts { Bundle, PartNumber, Quantity }
-import ./serials { Range, Serial }
+import ./serials { Range, Serial, is_outside }
 
 // A row that replaces parts. It's a kit if it takes more than one piece.
 pub data Replacement {
@@ -12,12 +12,20 @@ pub data Replacement {
   serials: Range,
   is_unsure: Bool,
   note: Text,
-}
+} where not old_parts.is_empty()
 
 pub type Row = Frozen<Replacement>
 
+pub spec fn gives(row: Replacement, part: Str) -> Bool {
+  row.new_parts.has(part) or row.companions.has(part)
+}
+
 // The parts that come out of a replacement. One that's also a companion is listed twice.
-pub fn Replacement.outputs(self) -> List<PartNumber> { @new_parts.keys() + @companions.keys() }
+pub fn Replacement.outputs(self) -> List<PartNumber> {
+  claim every part: PartNumber { result.has(part) == gives(self, part) }
+
+  @new_parts.keys() + @companions.keys()
+}
 
 pub fn Replacement.pieces_taken(self) -> i128 {
   @old_parts.values().sum(quantity => i128(quantity))
@@ -31,6 +39,10 @@ pub data Listing { line: Int, pack_size: Quantity, note: Text }
 // Whether this very row is among them, with its line, its range and all of its companions.
 pub spec fn includes(rows: [Row], row: Row) -> Bool {
   any listed in rows { identical(listed, row) }
+}
+
+pub spec fn mentions(rows: [Row], series: Str) -> Bool {
+  any row in rows { row.serials is :within(stated, _, _) and stated == series }
 }
 
 pub type Catalog {
@@ -53,6 +65,14 @@ pub type Catalog {
     every part, _ in row.old_parts { @by_old_part.has(part) and includes(@by_old_part[part], row) }
   }
 
+  claim every series: Text { @known_series.has(series) == mentions(@rows, series) }
+
+// Whether a row is for this vehicle, or might be. Only a serial that the table knows rules one out.
+pub spec fn may_cover(supplier: Catalog, row: Row, serial: Serial?) -> Bool {
+  vehicle = serial else return true
+  not (mentions(supplier.rows, vehicle.series) and is_outside(vehicle, row.serials))
+}
+
 pub data Mistake { line: Int, message: Text }
 pub data BadTable { mistakes: List<Mistake> }
 
@@ -74,7 +94,11 @@ pub fn Catalog.rows_replacing(self, part: Str) -> [Row] {
 
 // A serial from a series that the table never mentions may be mistyped, or be written another way.
 // It would fall outside every range, and so leave parts unreplaced without a warning.
-pub fn Catalog.can_place(self, serial: Serial) -> Bool { @known_series.has(serial.series) }
+pub fn Catalog.can_place(self, serial: Serial) -> Bool {
+  claim result == mentions(@rows, serial.series)
+
+  @known_series.has(serial.series)
+}
 
 fn cell(row: csv.Reader, column: Str) -> Str {
   from row

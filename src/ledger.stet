@@ -114,6 +114,8 @@ pub fn Ledger.orders(self, supplier: Catalog) -> List<Order> {
       and 0 <= order.packing.leftover < order.listing.pack_size
   }
 
+  claim every order in result { order.need == supplied(result, order.part) }
+
   // A part is on one line, so that its packs are shared by the whole job.
   claim every i in 0..result.size {
     every j in 0..i { result[j].part != result[i].part }

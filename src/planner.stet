@@ -1,9 +1,9 @@
 // Turns a job into orders and flags.
 import ./attempt { Attempt, Doubt }
-import ./catalog { Catalog, Row, includes }
+import ./catalog { Catalog, Row, includes, may_cover }
 import ./jobs { Job, Request }
 import ./ledger { Order, Step, gained, requested, supplied }
-import ./parts { PartNumber }
+import ./parts { PartNumber, amount }
 import ./serials { is_within }
 
 // A line that nothing is ordered for. `trail` leads from its number to the part that's in doubt.
@@ -79,6 +79,22 @@ pub fn plan(supplier: Catalog, job: Job) -> Plan {
   claim every order in result.orders {
     supplier.on_sale.get(order.part) == order.listing
       and 0 <= order.packing.leftover < order.listing.pack_size
+  }
+
+  // No row that might be for this vehicle has a whole set of its old parts left in the orders.
+  claim every row in supplier.rows {
+    if may_cover(supplier, row, job.serial) {
+      any part, quantity in row.old_parts { supplied(result.orders, part) < quantity }
+    }
+  }
+
+  // So I'm never told to order a number that has been replaced, or may have been, by itself.
+  claim every order in result.orders {
+    every row in supplier.rows {
+      if row.old_parts.size == 1 and amount(row.old_parts, order.part) == 1 {
+        not may_cover(supplier, row, job.serial)
+      }
+    }
   }
 
   // Each line is filled or flagged, and never both.

@@ -71,8 +71,15 @@ pub spec fn is_within(serial: Serial?, range: Range) -> Bool {
     and (if last is some(high) { vehicle.number <= high } else { true })
 }
 
+// Whether a serial shows that a range is for other vehicles. It has to be written as the range is.
+pub spec fn is_outside(serial: Serial, range: Range) -> Bool {
+  :within(series, _, _) = range else return false
+  serial.series.is_empty() == series.is_empty() and not is_within(serial, range)
+}
+
 pub fn Range.fit(self, serial: Serial?) -> Fit {
   claim (result == :inside) == is_within(serial, self)
+  claim (result == :outside) == (serial is some(given) and is_outside(given, self))
 
   // A replacement is only ruled out by a serial that's known, and is written the way its range is.
   claim (result == :unknown)
