@@ -1,10 +1,10 @@
 // One pass along a job's route, which makes every replacement that's certain and notes the rest.
-import ./catalog { Catalog, Row, includes }
+import ./catalog { Catalog, Row, confirms, includes }
 import ./jobs { Request }
 import ./ledger { Ledger, Step }
 import ./parts { PartNumber, Quantity }
 import ./route { Route, is_complete }
-import ./serials { Serial }
+import ./serials { Serial, is_within }
 
 // Each message follows a part number.
 pub table Reason | message: Str {
@@ -53,10 +53,13 @@ fn Attempt.whole_sets(self, row: Row) -> Int {
 // for them all. Larger kits have had their turn, and smaller rows get what's left.
 fn Attempt.contenders(self, path: Route, index: Size) -> List<Row> {
   claim result.has(path.rows[index])
+  claim if result.size <= 1 { path.is_only_way(path.rows[index]) }
 
   size = path.rows[index].pieces_taken()
-  var indexes = Set.of([Int(index)])
+  var indexes = Set.of(path.alternatives(index))
   for part, _ in path.rows[index].old_parts {
+    invariant every other in path.alternatives(index) { indexes.has(other) }
+
     var takers = List<Int>(), wanted = i128(0)
     for other in path.rows_taking(part) {
       row = path.rows[other]
@@ -113,8 +116,7 @@ fn Attempt.try_row(edit self, path: Route, index: Size) {
   claim @doubts.size >= old @doubts.size
   claim if is_on_route(old @books, path) { is_on_route(@books, path) }
   claim every step in @books.steps {
-    identical(step.row, path.rows[index])
-      or any earlier in old @books.steps { identical(earlier, step) }
+    path.is_only_way(step.row) or any earlier in old @books.steps { identical(earlier, step) }
   }
 
   row = path.rows[index]
@@ -146,7 +148,7 @@ fn Attempt.follow(edit self, path: Route) {
   claim @doubts.size >= old @doubts.size
   claim is_on_route(@books, path)
   claim every step in @books.steps {
-    includes(path.rows, step.row) or any earlier in old @books.steps { identical(earlier, step) }
+    path.is_only_way(step.row) or any earlier in old @books.steps { identical(earlier, step) }
   }
 
   claim if @doubts.is_empty() {
@@ -174,9 +176,27 @@ proof fn no_other_row_has_a_set(supplier: Catalog, path: Route, books: Ledger) {
   }
 }
 
+pub spec fn is_undisputed(supplier: Catalog, row: Row, serial: Serial?) -> Bool {
+  every other in supplier.rows {
+    if other.old_parts == row.old_parts and other.serials.fit(serial) != :outside {
+      confirms(other, row, serial)
+    }
+  }
+}
+
+// The route has every other row for these parts, unless it only repeats this one.
+proof fn only_way_is_undisputed(supplier: Catalog, path: Route, row: Row) {
+  require is_complete(path.rows, supplier, path.serial, path.takers) and path.is_only_way(row)
+  require is_within(path.serial, row.serials) and not row.is_unsure
+  claim is_undisputed(supplier, row, path.serial)
+}
+
 pub fn run(supplier: Catalog, serial: Serial?, requests: [Request]) -> Attempt {
   claim result.books.serial == serial
-  claim every step in result.books.steps { includes(supplier.rows, step.row) }
+  claim every step in result.books.steps {
+    includes(supplier.rows, step.row) and is_undisputed(supplier, step.row, serial)
+  }
+
   claim if result.doubts.is_empty() { result.books.requests == requests }
   claim if result.doubts.is_empty() {
     every part, need in result.books.needs { need == 0 or supplier.on_sale.has(part) }
@@ -197,6 +217,10 @@ pub fn run(supplier: Catalog, serial: Serial?, requests: [Request]) -> Attempt {
   }
 
   attempt.follow(path)
+  prove every step in attempt.books.steps { is_undisputed(supplier, step.row, serial) } by {
+    only_way_is_undisputed(supplier, path, step.row)
+  }
+
   proof if attempt.doubts.is_empty() { no_other_row_has_a_set(supplier, path, attempt.books) }
 
   for part, need in attempt.books.needs {

@@ -1,7 +1,7 @@
 // The supplier's table: which numbers are on sale, and what replaces the old ones.
 import csv
 import ./parts { Bundle, PartNumber, Quantity }
-import ./serials { Range, Serial, is_outside }
+import ./serials { Range, Serial, is_outside, is_within }
 
 // A row that replaces parts. It's a kit if it takes more than one piece.
 pub data Replacement {
@@ -71,6 +71,14 @@ pub type Catalog {
 pub spec fn may_cover(supplier: Catalog, row: Row, serial: Serial?) -> Bool {
   vehicle = serial else return true
   not (mentions(supplier.rows, vehicle.series) and is_outside(vehicle, row.serials))
+}
+
+// Whether another row for the same old parts bears this one out.
+pub spec fn confirms(other: Row, row: Row, serial: Serial?) -> Bool {
+  other.new_parts == row.new_parts
+    and other.companions == row.companions
+    and is_within(serial, other.serials)
+    and not other.is_unsure
 }
 
 pub data Mistake { line: Int, message: Text }

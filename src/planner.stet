@@ -1,6 +1,6 @@
 // Turns a job into orders and flags.
 import ./attempt { Attempt, Doubt }
-import ./catalog { Catalog, Row, includes, may_cover }
+import ./catalog { Catalog, Row, confirms, includes, may_cover }
 import ./jobs { Job, Request }
 import ./ledger { Order, Step, gained, requested, supplied }
 import ./parts { PartNumber, amount }
@@ -68,6 +68,15 @@ pub fn plan(supplier: Catalog, job: Job) -> Plan {
   // No replacement is for other serials, or is one that the table is unsure of.
   claim every step in result.steps {
     is_within(job.serial, step.row.serials) and not step.row.is_unsure
+  }
+
+  // Every row for the same old parts that might be for this vehicle surely is, and says the same.
+  claim every step in result.steps {
+    every other in supplier.rows {
+      if other.old_parts == step.row.old_parts and may_cover(supplier, other, job.serial) {
+        confirms(other, step.row, job.serial)
+      }
+    }
   }
 
   // Less their leftovers, the orders are just what the filled lines come to, with every companion.

@@ -22,6 +22,11 @@ pub type Route {
 }
   claim every row in @rows { row.serials.fit(@serial) != :outside }
   claim is_closed(@rows, @takers)
+  claim every index, row in @rows { is_indexed(@takers, row, index) }
+
+pub spec fn is_indexed(takers: Map<PartNumber, List<Int>>, row: Row, index: Int) -> Bool {
+  every part, _ in row.old_parts { takers.has(part) and takers[part].has(index) }
+}
 
 // Whether every part that these rows give is among those reached.
 pub spec fn is_closed(rows: [Row], reached: Map<PartNumber, List<Int>>) -> Bool {
@@ -156,6 +161,24 @@ fn reachable_rows(
   rows
 }
 
+fn index_rows(rows: [Row], edit takers: Map<PartNumber, List<Int>>) {
+  claim every part: PartNumber { takers.has(part) == (old takers).has(part) }
+  claim every index, row in rows { is_indexed(takers, row, index) }
+
+  for index, row in rows {
+    invariant every done in 0..index { is_indexed(takers, rows[done], done) }
+
+    for part, _ in row.old_parts {
+      invariant every done in 0..index { is_indexed(takers, rows[done], done) }
+      invariant every taken, _ in row.old_parts {
+        _rest.has(taken) or (takers.has(taken) and takers[taken].has(index))
+      }
+
+      takers[part].push(index)
+    }
+  }
+}
+
 pub fn find(supplier: Catalog, serial: Serial?, starts: [PartNumber]) -> Route {
   claim result.serial == serial
   claim every row in result.rows { includes(supplier.rows, row) }
@@ -166,9 +189,7 @@ pub fn find(supplier: Catalog, serial: Serial?, starts: [PartNumber]) -> Route {
 
   // In the table's order, so that the order of a job's lines doesn't change what it gets.
   rows = reachable_rows(supplier, serial, edit takers).sorted_by(row => row.line)
-  for index, row in rows {
-    for part, _ in row.old_parts { takers[part].push(index) }
-  }
+  index_rows(rows, edit takers)
 
   // Parts flow from a row to its outputs, and on to the rows that take those.
   flows = rows.map(row => nodes_of(row.outputs(), takers, rows.size)) + takers.values()
@@ -198,6 +219,23 @@ pub fn Route.rows_taking(self, part: Str) -> [Int] {
   from self
 
   @takers[part]
+}
+
+// Returns the rows that take just the same parts as this one, which is among them.
+pub fn Route.alternatives(self, index: Size) -> List<Int> {
+  claim every other, row in @rows {
+    if row.old_parts == @rows[index].old_parts { result.has(other) }
+  }
+
+  wanted = @rows[index].old_parts
+  @rows_taking(wanted.key_at(0)).filter(other => @rows[other].old_parts == wanted)
+}
+
+// Whether the row is on the route, and no other there takes just the same parts.
+pub spec fn Route.is_only_way(self, row: Row) -> Bool {
+  includes(@rows, row) and every other in @rows {
+    if other.old_parts == row.old_parts { identical(other, row) }
+  }
 }
 
 // The parts whose fate may depend on what else the job has.
