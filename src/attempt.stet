@@ -1,9 +1,9 @@
 // One pass along a job's route, which makes every replacement that's certain and notes the rest.
-import ./catalog { Catalog, Row, confirms, includes }
+import ./catalog { Catalog, Row, confirms, includes, is_circle }
 import ./jobs { Request }
-import ./ledger { Ledger, Step }
+import ./ledger { Ledger, Step, go_round }
 import ./parts { PartNumber, Quantity }
-import ./route { Route, is_complete }
+import ./route { Route, is_complete, no_circle_leads_down }
 import ./serials { Serial, is_within }
 
 // Each message follows a part number.
@@ -76,10 +76,10 @@ fn Attempt.contenders(self, path: Route, index: Size) -> List<Row> {
 }
 
 // Decides whether a row may be used, given the rows that contend with it and the circle it's on.
-fn objection(serial: Serial?, contenders: [Row], circle: [Row]) -> Doubt? {
+fn objection(serial: Serial?, contenders: [Row], circle: List<Row>?) -> Doubt? {
   claim (result is none)
     == (contenders.size <= 1
-      and circle.is_empty()
+      and circle is none
       and every row in contenders { row.serials.fit(serial) != :unknown and not row.is_unsure })
 
   if contenders.any(row => row.serials.fit(serial) == :unknown) {
@@ -88,7 +88,7 @@ fn objection(serial: Serial?, contenders: [Row], circle: [Row]) -> Doubt? {
 
   if contenders.size > 1 { return Doubt { reason: :disagreement, rows: contenders } }
   if contenders.any(row => row.is_unsure) { return Doubt { reason: :unsure, rows: contenders } }
-  if not circle.is_empty() { return Doubt { reason: :circular, rows: circle } }
+  if circle is some(rows) { return Doubt { reason: :circular, rows } }
 
   none
 }
@@ -108,6 +108,8 @@ spec fn is_on_route(books: Ledger, path: Route) -> Bool {
   }
 }
 
+spec fn is_clear(path: Route, row: Row) -> Bool { path.is_only_way(row) and path.leads_down(row) }
+
 // Uses the row as often as it can, or holds back its parts. Either way, it has no whole sets left.
 fn Attempt.try_row(edit self, path: Route, index: Size) {
   proved require path.serial == @books.serial
@@ -116,7 +118,7 @@ fn Attempt.try_row(edit self, path: Route, index: Size) {
   claim @doubts.size >= old @doubts.size
   claim if is_on_route(old @books, path) { is_on_route(@books, path) }
   claim every step in @books.steps {
-    path.is_only_way(step.row) or any earlier in old @books.steps { identical(earlier, step) }
+    is_clear(path, step.row) or any earlier in old @books.steps { identical(earlier, step) }
   }
 
   row = path.rows[index]
@@ -148,7 +150,7 @@ fn Attempt.follow(edit self, path: Route) {
   claim @doubts.size >= old @doubts.size
   claim is_on_route(@books, path)
   claim every step in @books.steps {
-    path.is_only_way(step.row) or any earlier in old @books.steps { identical(earlier, step) }
+    is_clear(path, step.row) or any earlier in old @books.steps { identical(earlier, step) }
   }
 
   claim if @doubts.is_empty() {
@@ -191,12 +193,24 @@ proof fn only_way_is_undisputed(supplier: Catalog, path: Route, row: Row) {
   claim is_undisputed(supplier, row, path.serial)
 }
 
+proof fn clear_steps_form_no_circle(path: Route, steps: [Step]) {
+  require every step in steps { path.leads_down(step.row) }
+  claim not go_round(steps)
+
+  prove every rows: List<Row> {
+    if every row in rows { path.leads_down(row) } { not is_circle(rows) }
+  } by {
+    no_circle_leads_down(path, rows)
+  }
+}
+
 pub fn run(supplier: Catalog, serial: Serial?, requests: [Request]) -> Attempt {
   claim result.books.serial == serial
   claim every step in result.books.steps {
     includes(supplier.rows, step.row) and is_undisputed(supplier, step.row, serial)
   }
 
+  claim not go_round(result.books.steps)
   claim if result.doubts.is_empty() { result.books.requests == requests }
   claim if result.doubts.is_empty() {
     every part, need in result.books.needs { need == 0 or supplier.on_sale.has(part) }
@@ -217,6 +231,7 @@ pub fn run(supplier: Catalog, serial: Serial?, requests: [Request]) -> Attempt {
   }
 
   attempt.follow(path)
+  proof clear_steps_form_no_circle(path, attempt.books.steps)
   prove every step in attempt.books.steps { is_undisputed(supplier, step.row, serial) } by {
     only_way_is_undisputed(supplier, path, step.row)
   }

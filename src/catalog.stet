@@ -20,6 +20,17 @@ pub spec fn gives(row: Replacement, part: Str) -> Bool {
   row.new_parts.has(part) or row.companions.has(part)
 }
 
+pub spec fn feeds(row: Row, next: Row) -> Bool {
+  any part, _ in next.old_parts { gives(row.value, part) }
+}
+
+// Whether a trail could go round these rows for ever. One row that gives its own old part will do.
+pub spec fn is_circle(rows: [Row]) -> Bool {
+  rows.size > 0 and every row in rows {
+    any next in rows { feeds(row, next) }
+  }
+}
+
 // The parts that come out of a replacement. One that's also a companion is listed twice.
 pub fn Replacement.outputs(self) -> List<PartNumber> {
   claim every part: PartNumber { result.has(part) == gives(self, part) }

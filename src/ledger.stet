@@ -1,6 +1,6 @@
 // Keeps the accounts for one job. The planner chooses which replacements to make, but only this
 // module can change a quantity, so its claims hold whatever the planner does.
-import ./catalog { Catalog, Listing, Replacement, Row }
+import ./catalog { Catalog, Listing, Replacement, Row, is_circle }
 import ./jobs { Request }
 import ./packs { Packing }
 import ./parts { PartNumber, Quantity, amount }
@@ -23,6 +23,15 @@ pub spec fn gain(row: Replacement, part: Str) -> Int {
 
 pub spec fn gained(steps: [Step], part: Str) -> Int {
   steps.sum(step => step.times * gain(step.row.value, part))
+}
+
+// Whether some of these steps' rows, in any order, lead back to where they began.
+pub spec fn go_round(steps: [Step]) -> Bool {
+  any rows: List<Row> {
+    is_circle(rows) and every row in rows {
+      any step in steps { identical(step.row, row) }
+    }
+  }
 }
 
 pub type Ledger {

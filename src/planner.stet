@@ -2,7 +2,7 @@
 import ./attempt { Attempt, Doubt }
 import ./catalog { Catalog, Row, confirms, includes, may_cover }
 import ./jobs { Job, Request }
-import ./ledger { Order, Step, gained, requested, supplied }
+import ./ledger { Order, Step, gained, go_round, requested, supplied }
 import ./parts { PartNumber, amount }
 import ./serials { is_within }
 
@@ -78,6 +78,10 @@ pub fn plan(supplier: Catalog, job: Job) -> Plan {
       }
     }
   }
+
+  // No trail behind an order goes round in a circle, however long, even by way of kits or
+  // companions.
+  claim not go_round(result.steps)
 
   // Less their leftovers, the orders are just what the filled lines come to, with every companion.
   claim every part: PartNumber {

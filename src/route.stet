@@ -1,6 +1,6 @@
 // Finds the rows that a job might use, the order to try them in, and those that form circles.
 import graph { Components, Graph }
-import ./catalog { Catalog, Row, gives, includes }
+import ./catalog { Catalog, Row, feeds, gives, includes, is_circle }
 import ./parts { PartNumber }
 import ./serials { Serial }
 
@@ -243,10 +243,61 @@ pub fn Route.kit_parts(self) -> Set<PartNumber> {
   Set.of(@rows.filter(row => row.is_kit()).flat_map(row => row.old_parts.keys()))
 }
 
-// Returns the rows that lead from this one back to itself, or nothing if it's on no circle.
-pub fn Route.circle_through(self, index: Size) -> List<Row> {
-  nodes = @components.members(@components.labels[index])
-  if nodes.size == 1 { return [] }  // A circle has at least a row and a part.
+// A row that's on no circle gives only parts of a lower rank than those it takes.
+pub spec fn Route.rank(self, part: Str) -> Int {
+  claim result >= 0
 
+  at = @takers.position(part) else return 0
+  Int(@components.labels.get(@rows.size + at) else 0)
+}
+
+pub spec fn Route.leads_down(self, row: Row) -> Bool {
+  every taken, _ in row.old_parts {
+    every given: PartNumber {
+      if gives(row.value, given) { @rank(given) < @rank(taken) }
+    }
+  }
+}
+
+fn Route.rank_of(self, part: Str) -> Int {
+  claim result == @rank(part)
+
+  at = @takers.position(part) else panic("a row's parts were reached")
+  @components.labels[@rows.size + at]
+}
+
+// Returns the rows that lead from this one back to itself, or none if it's on no circle. A row is
+// cleared by its parts' ranks, so no circle could slip through even if the components were wrong.
+pub fn Route.circle_through(self, index: Size) -> List<Row>? {
+  claim if result is none { @leads_down(@rows[index]) }
+
+  row = @rows[index]
+  lowest = row.old_parts.keys().map(part => @rank_of(part)).min() else panic("a row has old parts")
+  if row.outputs().all(part => @rank_of(part) < lowest) { return none }
+
+  nodes = @components.members(@components.labels[index])
   nodes.filter(node => node < @rows.size).sorted().map(node => @rows[node])
+}
+
+// Ranks can't fall all the way round a circle.
+pub proof fn no_circle_leads_down(path: Route, rows: [Row]) {
+  require every row in rows { path.leads_down(row) }
+  claim not is_circle(rows)
+
+  if is_circle(rows) {
+    cannot_fall_forever(path, rows, rows[0], rows[0].old_parts.key_at(0))
+  }
+}
+
+proof fn cannot_fall_forever(path: Route, rows: [Row], row: Row, part: Str) {
+  require every other in rows { path.leads_down(other) }
+  require includes(rows, row) and row.old_parts.has(part)
+  claim not is_circle(rows)
+  decreases path.rank(part)
+
+  if rows.first_where(next => feeds(row, next)) is some(next) {
+    if next.old_parts.keys().first_where(taken => gives(row.value, taken)) is some(taken) {
+      cannot_fall_forever(path, rows, next, taken)
+    }
+  }
 }

@@ -24,10 +24,10 @@ test "rows that the job can't use are left out" {
 
 test "a circle is found, without the rows that lead in or out" {
   found = route_from(["A"], ["A,B", "B,C", "C,E,B", "E,F", "F,F"])
-  expect [0, 1, 2, 3, 4].map(index => found.circle_through(index).map(row => row.line))
+  expect [0, 1, 2, 3, 4].map(index => (found.circle_through(index) else []).map(row => row.line))
     == [[], [3, 4], [3, 4], [], [6]]
 }
 
 test "rows for other serials don't close a circle" {
-  expect route_from(["A"], ["A,B,,1,99", "B,A,,100"]).circle_through(0).is_empty()
+  expect route_from(["A"], ["A,B,,1,99", "B,A,,100"]).circle_through(0) is none
 }
