@@ -1,7 +1,7 @@
 // One pass along a job's route, which makes every replacement that's certain and notes the rest.
 import ./catalog { Catalog, Row, confirms, includes, is_circle }
 import ./jobs { Request }
-import ./ledger { Ledger, Step, go_round }
+import ./ledger { Ledger, Step, go_round, requested }
 import ./parts { PartNumber, Quantity }
 import ./route { Route, is_complete, no_circle_leads_down }
 import ./serials { Serial, is_within }
@@ -53,6 +53,7 @@ fn Attempt.whole_sets(self, row: Row) -> Int {
 // for them all. Larger kits have had their turn, and smaller rows get what's left.
 fn Attempt.contenders(self, path: Route, index: Size) -> List<Row> {
   claim result.has(path.rows[index])
+  claim every row in result { includes(path.rows, row) }
   claim if result.size <= 1 { path.is_only_way(path.rows[index]) }
 
   size = path.rows[index].pieces_taken()
@@ -95,6 +96,10 @@ fn objection(serial: Serial?, contenders: [Row], circle: List<Row>?) -> Doubt? {
 
 fn Attempt.hold_back(edit self, rows: [Row], doubt: Doubt) {
   claim identical(@books, old @books)
+  claim every part, _ in @doubts {
+    (old @doubts).has(part) or any row in rows { row.old_parts.has(part) }
+  }
+
   claim @doubts.size >= old @doubts.size
 
   for row in rows {
@@ -116,6 +121,7 @@ fn Attempt.try_row(edit self, path: Route, index: Size) {
 
   claim @books.serial == old @books.serial and @books.requests == old @books.requests
   claim @doubts.size >= old @doubts.size
+  claim every part, _ in @doubts { (old @doubts).has(part) or path.takes(part) }
   claim if is_on_route(old @books, path) { is_on_route(@books, path) }
   claim every step in @books.steps {
     is_clear(path, step.row) or any earlier in old @books.steps { identical(earlier, step) }
@@ -148,6 +154,7 @@ fn Attempt.follow(edit self, path: Route) {
 
   claim @books.serial == old @books.serial and @books.requests == old @books.requests
   claim @doubts.size >= old @doubts.size
+  claim every part, _ in @doubts { (old @doubts).has(part) or path.takes(part) }
   claim is_on_route(@books, path)
   claim every step in @books.steps {
     is_clear(path, step.row) or any earlier in old @books.steps { identical(earlier, step) }
@@ -204,6 +211,19 @@ proof fn clear_steps_form_no_circle(path: Route, steps: [Step]) {
   }
 }
 
+pub spec fn could_be_doubted(
+  supplier: Catalog,
+  serial: Serial?,
+  requests: [Request],
+  part: Str,
+) -> Bool {
+  not supplier.on_sale.has(part)
+    or requested(requests, part) > Int.max_value()
+    or any row in supplier.rows {
+      row.old_parts.has(part) and row.serials.fit(serial) != :outside
+    }
+}
+
 pub fn run(supplier: Catalog, serial: Serial?, requests: [Request]) -> Attempt {
   claim result.books.serial == serial
   claim every step in result.books.steps {
@@ -211,6 +231,7 @@ pub fn run(supplier: Catalog, serial: Serial?, requests: [Request]) -> Attempt {
   }
 
   claim not go_round(result.books.steps)
+  claim every part, _ in result.doubts { could_be_doubted(supplier, serial, requests, part) }
   claim if result.doubts.is_empty() { result.books.requests == requests }
   claim if result.doubts.is_empty() {
     every part, need in result.books.needs { need == 0 or supplier.on_sale.has(part) }
@@ -224,8 +245,11 @@ pub fn run(supplier: Catalog, serial: Serial?, requests: [Request]) -> Attempt {
 
   path = route.find(supplier, serial, requests.map(request => request.item.part))
   var attempt = Attempt { books: Ledger.new(serial), kit_parts: path.kit_parts() }
-  for request in requests {
+  for at, request in requests {
     invariant is_on_route(attempt.books, path)
+    invariant attempt.books.steps.is_empty()
+    invariant every part: PartNumber { attempt.books.need(part) <= requested(requests[..at], part) }
+    invariant every part, _ in attempt.doubts { requested(requests[..at], part) > Int.max_value() }
 
     attempt.books.request(request) catch e { attempt.doubts[e.part] = Doubt { reason: :too_many } }
   }

@@ -59,6 +59,7 @@ pub fn Ledger.need(self, part: Str) -> Int { @needs.get(part) else 0 }
 
 pub fn Ledger.request(edit self, request: Request) {
   claim @serial == old @serial and identical(@steps, old @steps)
+  claim fails == (old @need(request.item.part) + request.item.quantity > Int.max_value())
   claim @requests == if succeeds { old @requests + [request] } else { old @requests }
 
   part = request.item.part

@@ -14,8 +14,14 @@ pub data Plan { filled: List<Request>, steps: List<Step>, orders: List<Order>, f
 // The next step on the way from a part to one that's in doubt, which may be the part itself.
 type Link = in_doubt | replaced(row: Row, next: PartNumber)
 
+spec fn is_doubted_or_taken(tried: Attempt, part: Str) -> Bool {
+  tried.doubts.has(part) or any step in tried.books.steps { step.row.old_parts.has(part) }
+}
+
 // Has an entry for each part that leads to a doubt, by way of parts that all pass `can_pass`.
 fn links_to_doubts(tried: Attempt, can_pass: fn(Str) -> Bool) -> Map<PartNumber, Link> {
+  claim every part, _ in result { is_doubted_or_taken(tried, part) }
+
   var links = Map<PartNumber, Link>()
   for part, _ in tried.doubts {
     if can_pass(part) { links[part] = :in_doubt }
@@ -35,6 +41,8 @@ fn links_to_doubts(tried: Attempt, can_pass: fn(Str) -> Bool) -> Map<PartNumber,
 // A line that comes to a doubt with no kit on the way is flagged whatever else the job has. Such
 // lines go first, since what they gave to kits may be all that puts the other lines in doubt.
 fn links_to_flag(tried: Attempt, open: [Request]) -> Map<PartNumber, Link> {
+  claim every part, _ in result { is_doubted_or_taken(tried, part) }
+
   links = links_to_doubts(tried, part => not tried.depends_on_kit(part))
   if open.any(request => links.has(request.item.part)) { return links }
 
@@ -42,7 +50,7 @@ fn links_to_flag(tried: Attempt, open: [Request]) -> Map<PartNumber, Link> {
 }
 
 fn flag_for(request: Request, tried: Attempt, links: Map<PartNumber, Link>) -> Flag? {
-  claim if result is some(flag) { flag.request == request }
+  claim if result is some(flag) { flag.request == request and links.has(request.item.part) }
 
   var part = copy request.item.part, trail = List<Row>()
   loop {
@@ -57,6 +65,14 @@ fn flag_for(request: Request, tried: Attempt, links: Map<PartNumber, Link>) -> F
 
 spec fn copies(line: Request, requests: [Request], flags: [Flag]) -> Int {
   requests.count(request => request == line) + flags.count(flag => flag.request == line)
+}
+
+spec fn is_open_to_doubt(supplier: Catalog, job: Job, part: Str) -> Bool {
+  not supplier.on_sale.has(part)
+    or requested(job.requests, part) > Int.max_value()
+    or any row in supplier.rows {
+      row.old_parts.has(part) and may_cover(supplier, row, job.serial)
+    }
 }
 
 // Half of a replacement is no use, so a line whose trail reaches any doubt is flagged whole, and
@@ -110,6 +126,9 @@ pub fn plan(supplier: Catalog, job: Job) -> Plan {
     }
   }
 
+  // A number that's on sale, and that no row might replace, is flagged only if it's past counting.
+  claim every flag in result.flags { is_open_to_doubt(supplier, job, flag.request.item.part) }
+
   // Each line is filled or flagged, and never both.
   claim every line: Request {
     copies(line, result.filled, result.flags) == copies(line, job.requests, [])
@@ -119,6 +138,9 @@ pub fn plan(supplier: Catalog, job: Job) -> Plan {
   var open = copy job.requests, flags = List<Flag>()
   loop {
     invariant every line: Request { copies(line, open, flags) == copies(line, job.requests, []) }
+
+    invariant every part: PartNumber { requested(open, part) <= requested(job.requests, part) }
+    invariant every flag in flags { is_open_to_doubt(supplier, job, flag.request.item.part) }
 
     tried = attempt.run(supplier, serial, open)
     if tried.doubts.is_empty() {
@@ -131,11 +153,15 @@ pub fn plan(supplier: Catalog, job: Job) -> Plan {
     }
 
     links = links_to_flag(tried, open)
+    prove every part, _ in links { is_open_to_doubt(supplier, job, part) }
     var rest = List<Request>()
     for at, request in open {
       invariant every line: Request {
         copies(line, rest, flags) + copies(line, open[at..], []) == copies(line, job.requests, [])
       }
+
+      invariant every part: PartNumber { requested(rest, part) <= requested(open[..at], part) }
+      invariant every flag in flags { is_open_to_doubt(supplier, job, flag.request.item.part) }
 
       if flag_for(request, tried, links) is some(flag) {
         flags.push(flag)

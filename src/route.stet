@@ -231,6 +231,10 @@ pub fn Route.alternatives(self, index: Size) -> List<Int> {
   @rows_taking(wanted.key_at(0)).filter(other => @rows[other].old_parts == wanted)
 }
 
+pub spec fn Route.takes(self, part: Str) -> Bool {
+  any row in @rows { row.old_parts.has(part) }
+}
+
 // Whether the row is on the route, and no other there takes just the same parts.
 pub spec fn Route.is_only_way(self, row: Row) -> Bool {
   includes(@rows, row) and every other in @rows {
