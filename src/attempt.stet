@@ -1,9 +1,11 @@
 // One pass along a job's route, which makes every replacement that's certain and notes the rest.
-import ./catalog { Catalog, Row, confirms, includes, is_circle }
+part proofs/attempt
+
+import ./catalog { Catalog, Row, confirms, feeds, gives, includes, is_circle }
 import ./jobs { Request }
 import ./ledger { Ledger, Step, go_round, requested }
 import ./parts { PartNumber, Quantity }
-import ./route { Route, is_complete, no_circle_leads_down }
+import ./route { Route, is_complete }
 import ./serials { Serial, is_within }
 
 // Each message follows a part number.
@@ -107,12 +109,14 @@ fn Attempt.hold_back(edit self, rows: [Row], doubt: Doubt) {
   }
 }
 
+// Whether the route has reached every part that the job needs.
 spec fn is_on_route(books: Ledger, path: Route) -> Bool {
   every part: PartNumber {
     if books.need(part) > 0 { path.takers.has(part) }
   }
 }
 
+// Whether the row has no alternative, and is on no circle.
 spec fn is_clear(path: Route, row: Row) -> Bool { path.is_only_way(row) and path.leads_down(row) }
 
 // Uses the row as often as it can, or holds back its parts. Either way, it has no whole sets left.
@@ -176,38 +180,12 @@ fn Attempt.follow(edit self, path: Route) {
   while path.rows.find_where(row => @whole_sets(row) > 0) is some(index) { @try_row(path, index) }
 }
 
-// A row that's not on the route lacks a part that the job never comes to, or repeats one that is.
-proof fn no_other_row_has_a_set(supplier: Catalog, path: Route, books: Ledger) {
-  require is_complete(path.rows, supplier, path.serial, path.takers) and is_on_route(books, path)
-  require every row in path.rows { not has_set(books, row) }
-  claim every row in supplier.rows {
-    if row.serials.fit(path.serial) != :outside { not has_set(books, row) }
-  }
-}
-
+// Whether every row that might be used in this one's place bears it out.
 pub spec fn is_undisputed(supplier: Catalog, row: Row, serial: Serial?) -> Bool {
   every other in supplier.rows {
     if other.old_parts == row.old_parts and other.serials.fit(serial) != :outside {
       confirms(other, row, serial)
     }
-  }
-}
-
-// The route has every other row for these parts, unless it only repeats this one.
-proof fn only_way_is_undisputed(supplier: Catalog, path: Route, row: Row) {
-  require is_complete(path.rows, supplier, path.serial, path.takers) and path.is_only_way(row)
-  require is_within(path.serial, row.serials) and not row.is_unsure
-  claim is_undisputed(supplier, row, path.serial)
-}
-
-proof fn clear_steps_form_no_circle(path: Route, steps: [Step]) {
-  require every step in steps { path.leads_down(step.row) }
-  claim not go_round(steps)
-
-  prove every rows: List<Row> {
-    if every row in rows { path.leads_down(row) } { not is_circle(rows) }
-  } by {
-    no_circle_leads_down(path, rows)
   }
 }
 

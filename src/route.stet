@@ -1,6 +1,6 @@
 // Finds the rows that a job might use, the order to try them in, and those that form circles.
 import graph { Components, Graph }
-import ./catalog { Catalog, Row, feeds, gives, includes, is_circle }
+import ./catalog { Catalog, Row, gives, includes }
 import ./parts { PartNumber }
 import ./serials { Serial }
 
@@ -223,6 +223,7 @@ pub fn Route.rows_taking(self, part: Str) -> [Int] {
 
 // Returns the rows that take just the same parts as this one, which is among them.
 pub fn Route.alternatives(self, index: Size) -> List<Int> {
+  claim result.has(index)
   claim every other, row in @rows {
     if row.old_parts == @rows[index].old_parts { result.has(other) }
   }
@@ -281,27 +282,4 @@ pub fn Route.circle_through(self, index: Size) -> List<Row>? {
 
   nodes = @components.members(@components.labels[index])
   nodes.filter(node => node < @rows.size).sorted().map(node => @rows[node])
-}
-
-// Ranks can't fall all the way round a circle.
-pub proof fn no_circle_leads_down(path: Route, rows: [Row]) {
-  require every row in rows { path.leads_down(row) }
-  claim not is_circle(rows)
-
-  if is_circle(rows) {
-    cannot_fall_forever(path, rows, rows[0], rows[0].old_parts.key_at(0))
-  }
-}
-
-proof fn cannot_fall_forever(path: Route, rows: [Row], row: Row, part: Str) {
-  require every other in rows { path.leads_down(other) }
-  require includes(rows, row) and row.old_parts.has(part)
-  claim not is_circle(rows)
-  decreases path.rank(part)
-
-  if rows.first_where(next => feeds(row, next)) is some(next) {
-    if next.old_parts.keys().first_where(taken => gives(row.value, taken)) is some(taken) {
-      cannot_fall_forever(path, rows, next, taken)
-    }
-  }
 }
