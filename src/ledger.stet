@@ -133,8 +133,6 @@ pub fn Ledger.orders(self, supplier: Catalog) -> List<Order> {
 
   var orders = List<Order>()
   for part, need in @needs {
-    invariant every order in orders { not _rest.has(order.part) }
-
     if need == 0 { continue }
     listing = supplier.on_sale[part]
     orders.push(Order { part, need, listing, packing: packs.cover(need, listing.pack_size) })

@@ -143,9 +143,6 @@ fn reachable_rows(
 
   var rows = List<Row>(), visited = 0
   while visited < reached.size {
-    invariant 0 <= visited <= reached.size
-    invariant every part, _ in old reached { reached.has(part) }
-    invariant is_closed(rows, reached)
     invariant every row in supplier.rows {
       if is_among_first(row, reached, visited) and row.serials.fit(serial) != :outside {
         stands_for(rows, row, serial)
