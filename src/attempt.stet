@@ -25,8 +25,10 @@ pub data Doubt { reason: Reason, rows: List<Row> = [] }
 
 pub data Attempt {
   books: Ledger,
-  kit_parts: Set<PartNumber>,
   doubts: Map<PartNumber, Doubt> = Map(),
+
+  // The parts that kits on the route take. They're only gathered if there are doubts.
+  kit_parts: Set<PartNumber> = Set(),
 }
 
 // Whether another line, by adding to a kit, could have changed what became of this part.
@@ -222,7 +224,7 @@ pub fn run(supplier: Catalog, serial: Serial?, requests: [Request]) -> Attempt {
   }
 
   path = route.find(supplier, serial, requests.map(request => request.item.part))
-  var attempt = Attempt { books: Ledger.new(serial), kit_parts: path.kit_parts() }
+  var attempt = Attempt { books: Ledger.new(serial) }
   for at, request in requests {
     invariant is_on_route(attempt.books, path)
     invariant attempt.books.steps.is_empty()
@@ -246,5 +248,6 @@ pub fn run(supplier: Catalog, serial: Serial?, requests: [Request]) -> Attempt {
     }
   }
 
+  if not attempt.doubts.is_empty() { attempt.kit_parts = path.kit_parts() }
   attempt
 }

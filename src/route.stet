@@ -274,8 +274,11 @@ pub fn Route.circle_through(self, index: Size) -> List<Row>? {
   claim if result is none { @leads_down(@rows[index]) }
 
   row = @rows[index]
-  lowest = row.old_parts.keys().map(part => @rank_of(part)).min() else panic("a row has old parts")
-  if row.outputs().all(part => @rank_of(part) < lowest) { return none }
+  lowest = row.old_parts.map((part, _) => @rank_of(part)).min() else panic("a row has old parts")
+  if row.new_parts.all((part, _) => @rank_of(part) < lowest)
+      and row.companions.all((part, _) => @rank_of(part) < lowest) {
+    return none
+  }
 
   nodes = @components.members(@components.labels[index])
   nodes.filter(node => node < @rows.size).sorted().map(node => @rows[node])
