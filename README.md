@@ -57,17 +57,40 @@ A serial range includes both ends, and an empty end is open. Only a part with a 
 ordered. A table with a mistake in it is refused, with the line of each. NOTES.md has the finer rules.
 
 ## What's proved and what's tested
+The proofs start from the table and the job as they were read, and stop at the plan that's printed.
+They don't say that a run finishes. A row "might be for" a vehicle unless its serial rules that out.
+
 Proved, for the plan that's made from any table and job:
-- No replacement is used outside its serial range, or if it's marked unsure.
+- Every replacement is one of the table's rows, with its range and its companions intact. None is
+  used outside its serial range, or if it's marked unsure.
 - Less their leftovers, the orders are exactly what the unflagged lines ask for, minus what each
   replacement takes, plus its new parts and all of its companions.
 - Every order is for a part that's on sale, in its listed pack size, with less than a pack left over.
+- No ordered number is replaced on its own by a row that might be for the vehicle. Nor do the orders,
+  less their leftovers, hold all the old parts of such a kit.
+- A replacement is used only if every row for the same old parts that might be for the vehicle surely
+  is, isn't marked unsure, and gives the same parts and companions.
+- The replacements behind the orders never go round in a circle, even by way of kits or companions.
 - Every part line that could be read is either filled or flagged, and never both.
+- A line is filled if its number is on sale and no row that might be for the vehicle replaces it,
+  alone or in a kit, unless the job's quantities of it add up to more than 2^63 - 1.
 
-Only tested:
-- Which replacements are chosen and which lines are flagged. That includes finding circles and
-  disagreements, making up kits, and leaving no replaced number in an order. Made-up tables and jobs
-  are compared with a plain model, or if they have kits, replayed from the table.
-- Reading the table and the jobs, keeping jobs apart, and printing the orders and their trails.
-- Size: a table of 250,000 rows with 50,000 jobs, and a trail of 100,000 steps. The table is held in
-  memory, with one job at a time.
+It's also proved that when the reader ends a job, it hands that job over unchanged, and starts the
+next with no serial and no lines.
+
+Checked at run time: each doubt is traced back to some line, and the program stops if none is.
+
+Only tested, by examples and on made-up tables and jobs. Those have plain serials, one series or
+several, and vehicles from a series that the table doesn't know.
+- That an old number is flagged only for good cause. Without kits, orders and flags are compared with
+  a plain model. With kits, a line that can't come to a doubt has to be ordered, and a line with a dead
+  end of its own can't change what the others get.
+- That a flag's trail and reason are true of the table. For a short kit, only examples check that
+  it's short, and NOTES.md has a rare case where it may not look so.
+- Which kits are made up, and flagging different kits that compete for a part.
+- The lines and steps that are printed under each order.
+- That each job in a list gets what it would get alone, and is written when the next one starts.
+- Reading the table and the jobs, and printing.
+
+Scripts run a table of 250,000 rows with 50,000 jobs, and a trail of 100,000 steps. The table is held
+in memory, with one job at a time. No test measures memory.
