@@ -65,7 +65,7 @@ test "each job in a list gets just what it would get alone" (seed: u64) with sce
   rows = world.table_rows()
 
   // Some jobs have the same name, and the first may have no job line.
-  var list = List.filled_by(2 + rng.below(4), index => make_job(edit rng, world, "Ute {index % 2}"))
+  var list = List.filled_by(2 + rng.below(4), index => make_job(edit rng, world, "Ute {index / 2}"))
   if rng.below(4) == 0 { list[0].remove(0) }
 
   text = table_text(rows.map(row => row[..]))
