@@ -145,3 +145,9 @@ test "a kit is used before a row that would bring a second of its parts" {
   expect outcome(rows, "PUMP2 GASKET KIT", ["PUMP", "GASKET"]) == "1 KIT"
   expect outcome(rows, "PUMP2 GASKET KIT", ["2 x PUMP", "GASKET"]) == "1 GASKET; 1 KIT; 1 PUMP2"
 }
+
+test "a row isn't skipped because its serial was written so as to look like another series" {
+  first = each("FJ40041200", "FJ40-4O000", "FJ40-40000-49999", "from FJ40-40000", "FJ40-41-200")
+  expect outcome(["A,B,,{first}", "C,D,,FJ40-1"], "A B D", ["serial FJ40-45000", "A", "C"])
+    == "1 D; A: needs_serial at A"
+}
