@@ -159,3 +159,37 @@ test "the made-up vehicles meet ranges in their own series, in another, and of a
 
   expect seen.size == 5
 }
+
+// Ways that a serial comes out of an old manual, with its series still there for a person to see.
+fn garbled(series: Str, number: Int) -> List<Text> {
+  [
+    "{series}",
+    "{series}{number.zero_pad(6)}",
+    "{series}-O{number}",
+    "{series} 0-00{number}",
+    "{series}-0  00{number}",
+    "{series}-{number}-{number + 2}",
+    "{series}-{number} to {series}-{number + 2}",
+    "{series} no {number}",
+    "from {series}-{number}",
+    "BJ42/{series}-{number}",
+  ]
+}
+
+test "a garbled serial in the table may flag a line, but never changes what it gets" (seed: u64) {
+  var rng = random.new(seed)
+  for _ in 0..10 {
+    world = make_world(edit rng, 1)
+    at = world.rules.find_where(rule => rule.has_range() and rule.series != "") else continue
+    spellings = garbled(world.rules[at].series, rng.below(6))
+    var rows = world.table_rows()
+    cells = rows[at].split(',').map(cell => "{cell}")
+    rows[at] = "{cells[..3].join(",")},{spellings[rng.below(spellings.size)]},,,{cells[6]}"
+
+    (plan, text) = world.run_on(rows)
+    filled = plan.filled.map(request => world.lines[request.source.line - 2])
+    (_, right) = World { ..world, lines: filled }.run()
+    expect lines_starting(text, "ORDER") == lines_starting(right, "ORDER")
+    expect lines_starting(right, "FLAG").is_empty()
+  }
+}

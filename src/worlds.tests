@@ -146,8 +146,9 @@ pub fn World.job_lines(self) -> List<Text> {
   lines
 }
 
-pub fn World.run(self) -> (Plan, Text) {
-  rows = @table_rows()
+pub fn World.run(self) -> (Plan, Text) { @run_on(@table_rows()) }
+
+pub fn World.run_on(self, rows: [Text]) -> (Plan, Text) {
   lines = @job_lines()
   supplier = catalog_of(rows.map(row => row[..]))
   job = job_of(lines.map(line => line[..]))
