@@ -40,6 +40,8 @@
 - Rows that say the same thing for overlapping ranges count as one.
 - A serial is treated as unknown if no range in the table has its series. A plain serial can't be
   compared with a range in a series, nor the other way round, so a part that depends on that is flagged.
+- Nor can two series be compared if one is the other with more words, as FJ40 and FJ40-4O are, or
+  with a number added to its last letter, as FJ and FJ40 are.
 - A `serial` line anywhere but first in its job is flagged, and that job's serial is then unknown,
   since a `job` line may have been lost. Lines before the first `job` line are a job with no name.
 - A job list's lines may end with LF, CR LF or a CR alone.

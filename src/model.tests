@@ -166,8 +166,8 @@ fn garbled(series: Str, number: Int) -> List<Text> {
     "{series}",
     "{series}{number.zero_pad(6)}",
     "{series}-O{number}",
-    "{series} 0-00{number}",
-    "{series}-0  00{number}",
+    "{series} 1-00{number}",
+    "{series}-1  00{number}",
     "{series}-{number}-{number + 2}",
     "{series}-{number} to {series}-{number + 2}",
     "{series} no {number}",

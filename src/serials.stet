@@ -15,6 +15,7 @@ pub table RangeProblem | message: Str {
 }
 
 const separators = ascii_set("-/ ")
+const digits = ascii_set("0123456789")
 
 // Whether a serial ends as FJ40-41 200 does, with what may be a space between its thousands.
 fn has_thousands_gap(text: Str) -> Bool {
@@ -42,6 +43,34 @@ pub fn parse(text: Str) -> Serial? {
 
 // FJ40, FJ-40 and FJ 40 all give FJ40.
 pub fn without_separators(series: Str) -> Text { series.split_in(separators).list().join("") }
+
+fn is_between_words(series: Str, at: Int) -> Bool {
+  byte = series.get(at) else return true
+  separators.has(byte)
+}
+
+// FJ is part of FJ40, and is what FJ40041200 is read as. FJ40 is part of FJ40-4O and of FROM FJ40.
+fn is_part_of(short: Str, long: Str) -> Bool {
+  if short.size >= long.size { return false }
+
+  for at in 0..=long.size - short.size {
+    is_whole = is_between_words(long, at - 1) and is_between_words(long, at + short.size)
+    if is_whole and long.bytes[at..].starts_with(short) { return true }
+  }
+
+  long.trim_end_chars(digits) == short
+}
+
+// Whether two series may be the same one, written in two ways. A plain 41200 may be FJ40-41200 with
+// its series left off, or another vehicle altogether.
+fn could_be_confused(series: Str, other: Str) -> Bool {
+  claim if series == other { not result }
+  claim if series.is_empty() != other.is_empty() { result }
+
+  if series == other { return false }
+
+  series.is_empty() or other.is_empty() or is_part_of(series, other) or is_part_of(other, series)
+}
 
 fn parse_end(text: Str) -> Serial? {
   if text.is_empty() { return none }
@@ -74,7 +103,7 @@ pub spec fn is_within(serial: Serial?, range: Range) -> Bool {
 // Whether a serial shows that a range is for other vehicles. It has to be written as the range is.
 pub spec fn is_outside(serial: Serial, range: Range) -> Bool {
   :within(series, _, _) = range else return false
-  serial.series.is_empty() == series.is_empty() and not is_within(serial, range)
+  not could_be_confused(serial.series, series) and not is_within(serial, range)
 }
 
 pub fn Range.fit(self, serial: Serial?) -> Fit {
@@ -84,13 +113,11 @@ pub fn Range.fit(self, serial: Serial?) -> Fit {
   // A replacement is only ruled out by a serial that's known, and is written the way its range is.
   claim (result == :unknown)
     == (self is :within(stated, _, _)
-      and not (serial is some(given) and given.series.is_empty() == stated.is_empty()))
+      and not (serial is some(given) and not could_be_confused(given.series, stated)))
 
   :within(series, first, last) = self else return :inside
   vehicle = serial else return :unknown
-
-  // 41200 may be FJ40-41200 with its series left off, or another vehicle altogether.
-  if vehicle.series.is_empty() != series.is_empty() { return :unknown }
+  if could_be_confused(vehicle.series, series) { return :unknown }
 
   is_early = first is some(low) and vehicle.number < low
   is_late = last is some(high) and vehicle.number > high

@@ -29,6 +29,12 @@ test "a serial with a series can't be compared with one that has none" {
   expect parse_range("FJ40-90", "FJ40-1000").fit(parse(each("5", "200"))) == :unknown
 }
 
+test "a series that only shares letters or digits with a range's is outside it" {
+  (one, other) = each(("FJ4", "FJ40"), ("F", "2F"), ("F", "FJ40"), ("HZJ 75", "HZJ 79"))
+  expect parse_range("{one}-1", "").fit(parse("{other}-5")) == :outside
+  expect parse_range("{other}-1", "").fit(parse("{one}-5")) == :outside
+}
+
 test "an empty end is open" {
   expect parse_range("FJ40-90", "").fit(parse("FJ40-999999")) == :inside
   expect parse_range("FJ40-90", "").fit(parse("FJ45-999999")) == :outside
