@@ -151,3 +151,10 @@ test "a row isn't skipped because its serial was written so as to look like anot
   expect outcome(["A,B,,{first}", "C,D,,FJ40-1"], "A B D", ["serial FJ40-45000", "A", "C"])
     == "1 D; A: needs_serial at A"
 }
+
+test "a serial that runs its series into its number isn't put in a shorter series" {
+  rows: List<Str> = ["A,TOYOTA,,HJ47-1", "B,HOLDEN,,HJ-1"]
+  expect outcome(rows, "B HOLDEN", [each("serial HJ4712345", "serial hj47"), "B"])
+    == "B: needs_serial at B"
+  expect outcome(rows, "B HOLDEN", [each("serial HJ-4712345", "serial HJ12345"), "B"]) == "1 HOLDEN"
+}
