@@ -160,6 +160,15 @@ test "the made-up vehicles meet ranges in their own series, in another, and of a
   expect seen.size == 5
 }
 
+// However this world was written down, the lines that aren't flagged get just what they should.
+fn World.check_what_is_ordered(self, rows: [Text], lines: [Text]) {
+  (plan, text) = worlds.run_text(rows, lines)
+  filled = plan.filled.map(request => @lines[request.source.line - 2])
+  (_, right) = World { ..self, lines: filled }.run()
+  expect lines_starting(text, "ORDER") == lines_starting(right, "ORDER")
+  expect lines_starting(right, "FLAG").is_empty()
+}
+
 // Ways that a serial comes out of an old manual, with its series still there for a person to see.
 fn garbled(series: Str, number: Int) -> List<Text> {
   [
@@ -185,11 +194,24 @@ test "a garbled serial in the table may flag a line, but never changes what it g
     var rows = world.table_rows()
     cells = rows[at].split(',').map(cell => "{cell}")
     rows[at] = "{cells[..3].join(",")},{spellings[rng.below(spellings.size)]},,,{cells[6]}"
+    world.check_what_is_ordered(rows, world.job_lines())
+  }
+}
 
-    (plan, text) = world.run_on(rows)
-    filled = plan.filled.map(request => world.lines[request.source.line - 2])
-    (_, right) = World { ..world, lines: filled }.run()
-    expect lines_starting(text, "ORDER") == lines_starting(right, "ORDER")
-    expect lines_starting(right, "FLAG").is_empty()
+test "a job's serial with no separator may flag a line, but never changes what it gets" (
+  seed: u64,
+) {
+  var rng = random.new(seed)
+  series: List<Text> = ["FJ", "FJ0", "FJ4", "FJ40", "2F"]
+  for _ in 0..10 {
+    var world = make_world(edit rng, 1)
+    for edit rule in world.rules { rule.series = series[rng.below(series.size)] }
+    known = world.rules.first_where(rule => rule.has_range()) else continue
+    vehicle = Vehicle { series: known.series, number: rng.below(6) }
+    world.serial = vehicle
+
+    var lines = world.job_lines()
+    lines[0] = "serial {vehicle.series}{vehicle.number.zero_pad(1 + rng.below(3))}"
+    world.check_what_is_ordered(world.table_rows(), lines)
   }
 }

@@ -146,10 +146,9 @@ pub fn World.job_lines(self) -> List<Text> {
   lines
 }
 
-pub fn World.run(self) -> (Plan, Text) { @run_on(@table_rows()) }
+pub fn World.run(self) -> (Plan, Text) { run_text(@table_rows(), @job_lines()) }
 
-pub fn World.run_on(self, rows: [Text]) -> (Plan, Text) {
-  lines = @job_lines()
+pub fn run_text(rows: [Text], lines: [Text]) -> (Plan, Text) {
   supplier = catalog_of(rows.map(row => row[..]))
   job = job_of(lines.map(line => line[..]))
   plan = planner.plan(supplier, job)
