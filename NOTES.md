@@ -38,8 +38,10 @@
   doubt. Lines whose doubts hang on kits are then flagged together.
 - A circle or an unsure row only flags a job that would use it.
 - Rows that say the same thing for overlapping ranges count as one.
-- A serial is treated as unknown if no range in the table has its series. A plain serial can't be
-  compared with a range in a series, nor the other way round, so a part that depends on that is flagged.
+- A serial is treated as unknown if no range in the table has its series, or if it has no separator
+  and may be in a longer series that the table has, as HJ4712345 may be in HJ47.
+- A plain serial can't be compared with a range in a series, nor the other way round, so a part that
+  depends on that is flagged.
 - Nor can two series be compared if one is the other with more words, as FJ40 and FJ40-4O are, or
   with a number added to its last letter, as FJ and FJ40 are.
 - A `serial` line anywhere but first in its job is flagged, and that job's serial is then unknown,

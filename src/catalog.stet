@@ -78,10 +78,17 @@ pub type Catalog {
 
   claim every series: Text { @known_series.has(series) == mentions(@rows, series) }
 
+// Whether the serial is in one of the table's series, and can't be read as in another of them.
+pub spec fn is_placed(supplier: Catalog, serial: Serial) -> Bool {
+  mentions(supplier.rows, serial.series) and every series: Text {
+    if mentions(supplier.rows, series) { not serial.may_be_in_longer(series) }
+  }
+}
+
 // Whether a row is for this vehicle, or might be. Only a serial that the table knows rules one out.
 pub spec fn may_cover(supplier: Catalog, row: Row, serial: Serial?) -> Bool {
   vehicle = serial else return true
-  not (mentions(supplier.rows, vehicle.series) and is_outside(vehicle, row.serials))
+  not (is_placed(supplier, vehicle) and is_outside(vehicle, row.serials))
 }
 
 // Whether another row for the same old parts bears this one out.
@@ -111,12 +118,25 @@ pub fn Catalog.rows_replacing(self, part: Str) -> [Row] {
   if @by_old_part.get(part) is some(rows) { rows } else { [] }
 }
 
+// Returns another of the table's series that the serial can be read as being in.
+pub fn Catalog.other_reading(self, serial: Serial) -> Text? {
+  claim (result is none) == every series in @known_series { not serial.may_be_in_longer(series) }
+
+  if serial.unbroken is none { return none }
+
+  for series in @known_series {
+    if serial.may_be_in_longer(series) { return series }
+  }
+
+  none
+}
+
 // A serial from a series that the table never mentions may be mistyped, or be written another way.
 // It would fall outside every range, and so leave parts unreplaced without a warning.
 pub fn Catalog.can_place(self, serial: Serial) -> Bool {
-  claim result == mentions(@rows, serial.series)
+  claim result == is_placed(self, serial)
 
-  @known_series.has(serial.series)
+  @known_series.has(serial.series) and @other_reading(serial) is none
 }
 
 fn cell(row: csv.Reader, column: Str) -> Str {

@@ -30,7 +30,14 @@ fn row_line(row: Row, times: Int = 1) -> Text {
 fn heading(supplier: Catalog, job: Job) -> Text {
   name = if job.name.is_empty() { "(no name)" } else { tidy(job.name) }
   serial = job.serial else return "JOB    {name}, serial unknown\n"
-  remark = if supplier.can_place(serial) { "" } else { " (the table has no ranges in its series)" }
+  remark = if supplier.can_place(serial) {
+    ""
+  } else if supplier.other_reading(serial) is some(series) {
+    " (its series may be {serial.series} or {series}, so put a hyphen after it)"
+  } else {
+    " (the table has no ranges in its series)"
+  }
+
   "JOB    {name}, serial {serial}{remark}\n"
 }
 

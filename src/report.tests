@@ -65,6 +65,11 @@ test "each flag keeps the old number, and shows where and why its trail stopped"
     """
 }
 
+test "a serial that can be read in two ways is shown as it was written" {
+  expect text_for(["A,B,,HJ47-1", "A,C,,{each("HJ", "HQ")}-1"], ["serial hj47012"]).lines()[0]
+    == "JOB    (no name), serial HJ47012 (its series may be HJ or HJ47, so put a hyphen after it)"
+}
+
 test "a note or a name can't forge an order or control the terminal" {
   expect text_for(["A,,,,,1,,\"Seal\nORDER 9 x B\""], ["job \u{1b}[2J", "A"]).lines()[..2]
     == ["JOB    \u{fffd}[2J, serial unknown", "ORDER  1 x A  # Seal ORDER 9 x B"]

@@ -1,7 +1,18 @@
 // Vehicles' serial numbers, and the ranges of them that a replacement is meant for.
 
 // FJ40-041200 is number 41200 in the series "FJ40". A plain number's series is "".
-pub data Serial { series: Text, number: Int }
+pub data Serial {
+  series: Text,
+  number: Int,
+
+  // The whole serial, if no separator shows where its series ends.
+  unbroken: Text? = none,
+}
+
+// HJ4712345 is read as an HJ, but may be an HJ47.
+pub fn Serial.may_be_in_longer(self, series: Str) -> Bool {
+  series.size > @series.size and @unbroken is some(whole) and whole.starts_with(series)
+}
 
 // Both ends are included, and an end that's none is open.
 pub type Range = every_vehicle | within(series: Text, first: Int?, last: Int?)
@@ -38,7 +49,12 @@ pub fn parse(text: Str) -> Serial? {
   if has_thousands_gap(text) { return none }
 
   number = try text[start..].parse_digits(10)
-  Serial { series: prefix.trim_chars(separators).upper_ascii(), number }
+  is_unbroken = prefix.bytes.last() is some(byte) and byte.is_letter()
+  Serial {
+    series: prefix.trim_chars(separators).upper_ascii(),
+    number,
+    unbroken: if is_unbroken { text.upper_ascii() } else { none },
+  }
 }
 
 // FJ40, FJ-40 and FJ 40 all give FJ40.
@@ -129,7 +145,7 @@ fn write(series: Str, number: Int) -> Text {
 }
 
 pub Serial is Shown {
-  fn text(self) -> Text { write(@series, @number) }
+  fn text(self) -> Text { @unbroken else write(@series, @number) }
 }
 
 pub Range is Shown {

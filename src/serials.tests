@@ -2,7 +2,7 @@ test "a serial is a number, with or without a series before it" {
   expect parse("41200") == Serial { series: "", number: 41200 }
   expect parse(each("FJ40-41200", "fj40 041200", "FJ40/41200"))
     == Serial { series: "FJ40", number: 41200 }
-  expect parse("A17") == Serial { series: "A", number: 17 }
+  expect parse("A17") == Serial { series: "A", number: 17, unbroken: "A17" }
 }
 
 test "a serial that could be misread is refused" {
