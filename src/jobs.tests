@@ -48,3 +48,8 @@ test "any bytes can be read as a line" (bytes: List<u8>) {
   var reader = Reader.new()
   _ = reader.add_line(concat([each("", "job", "serial ", "2 x "), bytes]))
 }
+
+test "a job from a second file doesn't get the serial of the first file's last" {
+  found = jobs_in(["job Ute", "serial 5", "A", "\u{feff}job Truck", "A"])
+  expect found.map(job => (job.name, job.serial?.number)) == [("Ute", some(5)), ("Truck", none)]
+}
