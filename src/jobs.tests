@@ -1,3 +1,4 @@
+import random
 import ./samples { job_of, jobs_in }
 
 test "a job has a name, a serial and parts" {
@@ -52,4 +53,23 @@ test "any bytes can be read as a line" (bytes: List<u8>) {
 test "a job from a second file doesn't get the serial of the first file's last" {
   found = jobs_in(["job Ute", "serial 5", "A", "\u{feff}job Truck", "A"])
   expect found.map(job => (job.name, job.serial?.number)) == [("Ute", some(5)), ("Truck", none)]
+}
+
+test "lists that look the same on a screen are read as the same jobs" (seed: u64) {
+  var rng = random.new(seed)
+  kinds: List<Text> = ["job Ute 2", "job", "serial FJ40 7", "2 x A 1 # seal", "B", "# Monday", ""]
+  spaces: List<Text> = [" ", "\u{a0}", "\u{2003}", "\u{2009}", "\u{202f}", "\u{3000}"]
+  unseen: List<Text> = ["\u{feff}", "\u{200b}", "\u{200e}", "\u{2060}"]
+  plain = List.filled_by(8, _ => kinds[rng.below(kinds.size)])
+  pasted = plain.map(line => {
+    var text = ""
+    for letter in line.chars {
+      if rng.below(4) == 0 { text.add(unseen[rng.below(unseen.size)]) }
+      if letter == ' ' { text.add(spaces[rng.below(spaces.size)]) } else { text.push_char(letter) }
+    }
+
+    text
+  })
+
+  expect jobs_in(pasted.map(line => line[..])) == jobs_in(plain.map(line => line[..]))
 }
