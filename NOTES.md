@@ -47,6 +47,7 @@
 - A `serial` line anywhere but first in its job is flagged, and that job's serial is then unknown,
   since a `job` line may have been lost. Lines before the first `job` line are a job with no name.
 - A job list's lines may end with LF, CR LF or a CR alone.
+- In a job list, any kind of space is a space, and byte-order and zero-width marks are ignored.
 - A part line that can't be read is flagged, and the rest of its job goes ahead.
 - Part numbers are ASCII, with no plus, comma or semicolon. Case and repeated spaces don't matter in
   them, but hyphens and leading zeros do. In a serial, leading zeros don't matter.

@@ -19,6 +19,20 @@ pub type Reader { job: Job? = none, line: Int = 0 }
 
 pub fn Reader.new() -> Reader { Reader {} }
 
+// Returns a line as it looks on a screen. A no-break space, or the byte-order mark of a second
+// file, would otherwise hide a job line, and that job would get the serial of the one before.
+fn as_seen(take line: Text) -> Text {
+  if line.is_ascii() { return line }
+
+  var seen = ""
+  for letter in line.chars {
+    if letter is '\u{200b}'..='\u{200f}' | '\u{2060}' | '\u{feff}' { continue }
+    seen.push_char(if letter.is_space() { ' ' } else { letter })
+  }
+
+  seen
+}
+
 // A # inside a word belongs to the part number.
 fn without_comment(text: Str) -> Str {
   for at, byte in text.bytes {
@@ -71,7 +85,7 @@ pub fn Reader.add_line(edit self, bytes: [u8]) -> Job? {
   }
 
   @line += 1
-  whole = bytes.utf8_lossy()
+  whole = as_seen(bytes.utf8_lossy())
   if after_keyword(whole.trim(), "job") is some(name) { return replace(edit @job, Job { name }) }
 
   text = without_comment(whole.trim())
