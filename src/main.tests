@@ -131,3 +131,18 @@ test "lost output makes it exit with 3" with scenarios {
     expect process.wait_for_exit(1m) == 3
   })
 }
+
+test "a list whose lines end with a CR alone isn't held until it ends" with scenarios {
+  with_tool(() => {
+    process = start_command("table.csv")
+    process.type_text("{early_job}job Next\n".replace("\n", "\r"))
+    expect becomes_true(1s, () => process.stdout() == early_order)
+  })
+}
+
+test "no part is lost after a word processor's soft line break" with scenarios {
+  with_tool(() => {
+    expect run_command("table.csv", input: early_job.replace("\n", "\u{b}"))
+      == CommandResult { stdout: early_order }
+  })
+}
