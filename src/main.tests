@@ -146,3 +146,38 @@ test "no part is lost after a word processor's soft line break" with scenarios {
       == CommandResult { stdout: early_order }
   })
 }
+
+const line_ends: List<Text> = [
+  "\n",
+  "\r\n",
+  "\r",
+  "\r\r\n",
+  "\u{b}",
+  "\u{85}",
+  "\u{2028}",
+  "\u{2029}",
+]
+
+test "however lines end or arrive, each job is written when the next starts" (seed: u64)
+    with scenarios {
+  var rng = random.new(seed)
+  end = line_ends[rng.below(line_ends.size)]
+  kinds: List<Text> = ["serial 99", "A", "2 x B # bolts", "Z", ""]
+  with_tool(() => {
+    process = start_command("table.csv")
+    var so_far = ""
+    for _ in 0..3 {
+      lines = List.filled_by(rng.below(5), _ => "{kinds[rng.below(kinds.size)]}\n").join("")
+      typed = "{lines}job Next\n".replace("\n", end)
+      first = typed.first_bytes(rng.below(typed.size))
+      process.type_text(first)
+      expected = run_command("table.csv", input: so_far + lines).stdout
+      process.type_text(typed[first.size..])
+      expect becomes_true(1s, () => process.stdout() == expected)
+      so_far.add("{lines}job Next\n")
+    }
+
+    process.close_input()
+    _ = process.wait_for_exit(1s)
+  })
+}
