@@ -46,7 +46,7 @@
   with a number added to its last letter, as FJ and FJ40 are.
 - A `serial` line anywhere but first in its job is flagged, and that job's serial is then unknown,
   since a `job` line may have been lost. Lines before the first `job` line are a job with no name.
-- A job list's lines may end with LF, CR LF or a CR alone.
+- A job list's lines may end with LF, CR LF, a CR alone or a word processor's soft line break.
 - In a job list, any kind of space is a space, and byte-order and zero-width marks are ignored.
 - A part line that can't be read is flagged, and the rest of its job goes ahead.
 - Part numbers are ASCII, with no plus, comma or semicolon. Case and repeated spaces don't matter in

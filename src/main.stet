@@ -4,6 +4,7 @@ import io
 import system
 import ./catalog { Catalog }
 import ./jobs { Job }
+import ./lines { Splitter }
 import ./planner
 import ./report
 
@@ -30,6 +31,12 @@ fn read_table(file: cli.File) -> Catalog {
   catalog.parse(bytes.utf8_lossy()) catch e { fail Failure.bad_table(e.mistakes) }
 }
 
+fn for_each_line<E>(file: cli.FileOrDash?, handle: fn([u8]) fails E) {
+  var input = io.reader_or_stdin(file?.path()), splitter = Splitter.new()
+  while input.next() is some(bytes) { splitter.add(bytes, handle) }
+  handle(splitter.finish())
+}
+
 // Returns the number of lines that it flagged.
 fn write_job(supplier: Catalog, job: Job) -> Int {
   plan = planner.plan(supplier, job)
@@ -44,11 +51,8 @@ fn write_job(supplier: Catalog, job: Job) -> Int {
 fn run(options: Options) -> Int {
   supplier = read_table(options.supplier)
   var reader = jobs.Reader.new(), flagged = 0
-  io.reader_or_stdin(options.jobs?.path()).each_line(line => {
-    // Old Macs end a line with a CR alone. Unsplit, a whole list would pass for one job's name.
-    for piece in line.trim_end().split('\r') {
-      if reader.add_line(piece) is some(job) { flagged += write_job(supplier, job) }
-    }
+  for_each_line(options.jobs, line => {
+    if reader.add_line(line) is some(job) { flagged += write_job(supplier, job) }
   }) catch io.Error(e) {
     fail Failure.read_failed("{e}")
   }
