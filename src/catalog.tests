@@ -74,3 +74,7 @@ test "a missing or misspelled heading is refused" {
   expect mistakes_in(headings.replace("needs", "need")) == ["1: the headings lack needs"]
   expect mistakes_in("").size == 1
 }
+
+test "a number that a job would cut short at its # is refused" {
+  expect mistake_in_row(each("JET #2,,,,,1", "WP-100 # water pump,WP-200")).starts_with("2: part: ")
+}
