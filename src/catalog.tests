@@ -1,3 +1,4 @@
+import random
 import ./samples { catalog_of, headings }
 
 fn mistakes_in(text: Str) -> List<Text> {
@@ -77,4 +78,17 @@ test "a missing or misspelled heading is refused" {
 
 test "a number that a job would cut short at its # is refused" {
   expect mistake_in_row(each("JET #2,,,,,1", "WP-100 # water pump,WP-200")).starts_with("2: part: ")
+}
+
+test "any number that the table takes is the same part in a job" (seed: u64) {
+  var rng = random.new(seed)
+  pieces: List<Text> = [
+    "A", "b", "2", "x", "job", "serial", " ", " ", "\t", "#", "#", ":", "-", "/",
+  ]
+  for _ in 0..20 {
+    written = List.filled_by(1 + rng.below(6), _ => pieces[rng.below(pieces.size)]).join("")
+    supplier = catalog_of(["{written},,,,,1"]) catch _ { continue }
+    job = samples.job_of(["1 x {supplier.on_sale.key_at(0)}"])
+    expect job.requests.map(request => request.item.part) == supplier.on_sale.keys()
+  }
 }
