@@ -51,6 +51,7 @@
 - A part line that can't be read is flagged, and the rest of its job goes ahead.
 - Part numbers are ASCII, with no plus, comma or semicolon. Case and repeated spaces don't matter in
   them, but hyphens and leading zeros do. In a serial, leading zeros don't matter.
+- No word of a part number begins with #, and a table that has such a number is refused.
 - A serial that may have a space between its thousands, such as FJ40-41 200, isn't read.
 - A table that spells a series in two ways, such as FJ40 and FJ-40, is refused.
 - A part has one pack size, and a table that gives it two is refused.

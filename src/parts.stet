@@ -12,6 +12,7 @@ pub type Bundle = Map<PartNumber, Quantity>
 pub table ItemProblem | message: Str {
   bad_quantity        | "a quantity should be a whole number from 1, as in 2 x AB-123"
   bad_number          | "a part number should be plain ASCII, with no plus, comma or semicolon"
+  description         | "no word of a part number can begin with #, which starts a description"
   no_number           | "a part number is missing"
   repeated            | "a part is named twice, where one quantity would do"
 }
@@ -25,6 +26,7 @@ pub fn parse_quantity(text: Str) -> Quantity {
 fn join_number(words: [Str]) -> PartNumber {
   number = words.join(" ")
   if number.is_empty() { fail ItemProblem.no_number }
+  if words.any(word => word.starts_with("#")) { fail ItemProblem.description }
   if not number.bytes.all(b => b is ' '..='~' and b is not '+' | ',' | ';') {
     fail ItemProblem.bad_number
   }
