@@ -92,3 +92,8 @@ test "any number that the table takes is the same part in a job" (seed: u64) {
     expect job.requests.map(request => request.item.part) == supplier.on_sale.keys()
   }
 }
+
+test "ditto marks don't hide the row between them" {
+  expect mistakes_in(samples.table_text(["X,B,,,,,,\"", "A,B,,,,,,\"", "A,,,,,1"]))
+    == ["2: a quote here isn't closed until a later row, which would be lost"]
+}
