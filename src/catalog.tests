@@ -97,3 +97,26 @@ test "ditto marks don't hide the row between them" {
   expect mistakes_in(samples.table_text(["X,B,,,,,,\"", "A,B,,,,,,\"", "A,,,,,1"]))
     == ["2: a quote here isn't closed until a later row, which would be lost"]
 }
+
+test "whatever its notes hold, a table is refused or has all of its rows" (seed: u64) {
+  var rng = random.new(seed)
+  proper: List<Text> = ["", "seal", "\"3/8\"\"\"", "\"fits:\nA, B, C, D, E, F, G, H, I, J\""]
+  stray: List<Text> = ["\"", "\"early", "3/8\""]
+  for _ in 0..20 {
+    has_strays = rng.below(4) > 0
+    notes = if has_strays { proper[..2] + stray } else { proper }
+    var text = "remark,{headings}\n"
+    for index in 0..3 {
+      remark = if rng.below(2) == 0 { "" } else { notes[rng.below(notes.size)] }
+      text.add("{remark},P{index},NEW,,,,,,{notes[rng.below(notes.size)]}")
+      text.add(["\n", "\r\n", "\n\n"][rng.below(3)])
+    }
+
+    supplier = parse(text) catch _ {
+      expect has_strays
+      continue
+    }
+
+    for index in 0..3 { expect supplier.rows_replacing("P{index}").size == 1 }
+  }
+}
