@@ -54,6 +54,7 @@
 - No word of a part number begins with #, and a table that has such a number is refused.
 - A serial that may have a space between its thousands, such as FJ40-41 200, isn't read.
 - A table that spells a series in two ways, such as FJ40 and FJ-40, is refused.
+- A note may have several lines, but a table is refused if stray quotes seem to join its rows.
 - A part has one pack size, and a table that gives it two is refused.
 - A quantity that comes to more than 2^63 - 1 is flagged.
 - Orders are listed by part number, and then flags by line. An order's trail shows the whole job's

@@ -236,7 +236,24 @@ fn Catalog.add_listing(edit self, row: csv.Reader) {
   }
 }
 
+// Two stray quotes, such as ditto marks, make one cell of all that's between them. Unlike a note of
+// several lines, that begins with the rest of one row's cells, and ends with the first of
+// another's.
+fn hides_rows(cells: [Text]) -> Bool {
+  for column, text in cells {
+    (_, some(last)) = text.cut_last('\n') else continue
+    (first, _) = text.cut('\n')
+    if first.count(",") == cells.size - 1 - column and last.count(",") == column { return true }
+  }
+
+  false
+}
+
 fn Catalog.add_row(edit self, row: csv.Reader) {
+  if hides_rows(row.row) {
+    fail mistake(row, "a quote here isn't closed until a later row, which would be lost")
+  }
+
   if row.row.all(text => text.is_blank()) { return }
   if cell(row, "part").is_empty() { fail mistake(row, "part is empty") }
   if cell(row, "replaced_by").is_empty() {
