@@ -158,3 +158,10 @@ test "a serial that runs its series into its number isn't put in a shorter serie
     == "B: needs_serial at B"
   expect outcome(rows, "B HOLDEN", [each("serial HJ-4712345", "serial HJ12345"), "B"]) == "1 HOLDEN"
 }
+
+test "a kit waits for its part, even if a larger kit takes the part that gives it" {
+  (first, second) = each(("A,A2", "C,B"), ("C,B", "A,A2"))
+  rows: List<Str> = [first, second, "A + B,KIT", "2 x A + 2 x C,BIG"]
+  expect outcome(rows, "A2 KIT BIG", ["A", "C"]) == "1 KIT"
+  expect outcome(rows, "A2 KIT BIG", ["3 x A", "3 x C"]) == "1 BIG; 1 KIT"
+}
