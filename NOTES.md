@@ -30,8 +30,8 @@
 - A job's lines are pooled before kits and packs are made up. Leftovers don't pass to the next job.
 - Whole kits come before single replacements, and a kit of more pieces comes before one of fewer.
   Kits of the same size that want the same part are flagged if there isn't enough for them all.
-- A kit waits for a part that another replacement gives, unless other kits tie that replacement's old
-  part to its own. It may then be missed, and its parts are replaced singly or flagged.
+- A row waits for the rows that give it a part, and for larger kits that want one of its parts. Among
+  rows that would wait for one another, the largest that has its parts goes first.
 - A line is flagged whole, and so is every other line that leads to the same doubt. A flagged line
   gives nothing to a kit, so the kit's other parts are replaced singly or flagged in turn.
 - Lines that come to a doubt with no kit on the way are set aside first, so they never put a kit in

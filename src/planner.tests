@@ -165,3 +165,12 @@ test "a kit waits for its part, even if a larger kit takes the part that gives i
   expect outcome(rows, "A2 KIT BIG", ["A", "C"]) == "1 KIT"
   expect outcome(rows, "A2 KIT BIG", ["3 x A", "3 x C"]) == "1 BIG; 1 KIT"
 }
+
+test "the order of a job's lines doesn't decide which kit has its turn first" {
+  rows: List<Str> = [
+    "A,X + B", "B + F + D,Y", "D + E,C", "D + C,2 x F", "C + A,E", "D,F + Y", "2 x F + D,Y",
+    "2 x A + D,X",
+  ]
+  expect outcome(rows, "A B C E F X Y", ["4 x C", "2 x D", "A", "5 x E"])
+    == outcome(rows, "A B C E F X Y", ["4 x C", "5 x E", "A", "2 x D"])
+}

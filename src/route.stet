@@ -10,9 +10,9 @@ pub type Route {
   pub readonly serial: Serial?,
   pub readonly rows: List<Row>,
 
-  // Rows that take the same parts are in one group, with the largest kits first. A group comes
-  // after every row outside it that could give it a part, so a kit isn't missed for a part that
-  // comes late.
+  // A row comes after those that could give it a part, and after larger kits that want its parts,
+  // so a kit isn't missed for a part that comes late. Rows that compete, or that would wait for one
+  // another, are in one group, with the largest kits first.
   pub readonly groups: List<List<Int>>,
 
   // For each part that the job might come to, the rows that take it.
@@ -191,10 +191,7 @@ pub fn find(supplier: Catalog, serial: Serial?, starts: [PartNumber]) -> Route {
   // Parts flow from a row to its outputs, and on to the rows that take those.
   flows = rows.map(row => nodes_of(row.outputs(), takers, rows.size)) + takers.values()
   components = Graph.of_lists(flows).strongly_connected_components()
-
-  // An edge back from each row to its old parts joins the rows that share one.
-  ties = rows.map(row => nodes_of(row.outputs() + row.old_parts.keys(), takers, rows.size))
-  tied = Graph.of_lists(ties + takers.values()).strongly_connected_components()
+  tied = Graph.of_lists(with_turns(flows, rows, takers)).strongly_connected_components()
 
   // A component's label is higher than those of the components that it leads to.
   var groups = List<List<Int>>()
@@ -206,6 +203,26 @@ pub fn find(supplier: Catalog, serial: Serial?, starts: [PartNumber]) -> Route {
   }
 
   Route { serial, rows, groups, takers, components }
+}
+
+// Adds edges among the rows that take a part, from the largest to the smallest, and both ways
+// between those of one size.
+fn with_turns(
+  take edges: List<List<Int>>,
+  rows: [Row],
+  takers: Map<PartNumber, List<Int>>,
+) -> List<List<Int>> {
+  // They're sorted so that the order of a job's lines doesn't change the order of the edges.
+  for indexes in takers.values().filter(indexes => indexes.size > 1).sorted() {
+    queue = indexes.sorted_by(index => -rows[index].pieces_taken())
+    for at in 1..queue.size {
+      (ahead, behind) = (queue[at - 1], queue[at])
+      edges[ahead].push(behind)
+      if rows[ahead].pieces_taken() == rows[behind].pieces_taken() { edges[behind].push(ahead) }
+    }
+  }
+
+  edges
 }
 
 fn nodes_of(numbers: [PartNumber], takers: Map<PartNumber, List<Int>>, first: Int) -> List<Int> {

@@ -12,9 +12,15 @@ test "a row comes after the rows that feed it" {
   expect route_from(["C", "A"], ["C,D", "B,X,C", "A,B"]).lines_in_order() == [4, 3, 2]
 }
 
-test "rows that share a part are grouped, largest first, after the rows that feed any of them" {
+test "rows that share a part go largest first, after the rows that feed any of them" {
   found = route_from(["A", "C"], ["A,A2", "A + B,KIT", "C,B"])
-  expect found.groups == [[2], [1, 0]]
+  expect found.groups == [[2], [1], [0]]
+}
+
+test "rows that compete, or would wait for one another, are grouped" {
+  expect route_from(["A", "B", "C"], ["A + B,K1", "A + C,K2"]).groups.map(it => it.sorted())
+    == [[0, 1]]
+  expect route_from(["A"], ["A,B", "A + B,KIT"]).groups == [[1, 0]]
 }
 
 test "rows that the job can't use are left out" {
