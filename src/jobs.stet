@@ -15,6 +15,11 @@ pub data Job {
   unreadable: List<Unreadable> = [],
 }
 
+spec fn keeps_lines(job: Job, before: Job) -> Bool {
+  job.requests.size >= before.requests.size
+    and job.requests[..before.requests.size] == before.requests
+}
+
 pub type Reader { job: Job? = none, line: Int = 0 }
 
 pub fn Reader.new() -> Reader { Reader {} }
@@ -69,6 +74,8 @@ fn Job.add_serial(edit self, take source: Source, text: Str) {
 }
 
 fn Job.add_request(edit self, take source: Source, text: Str) {
+  claim keeps_lines(self, old self)
+
   item = parts.parse_item(text) catch e { return @refuse(source, e.message) }
   @requests.push(Request { source, item })
 }
@@ -82,6 +89,11 @@ pub fn Reader.add_line(edit self, bytes: [u8]) -> Job? {
       and next.serial is none
       and next.requests.is_empty()
       and next.unreadable.is_empty()
+  }
+
+  // Until then, it keeps every part line that it has been given.
+  claim if result is none and old @job is some(before) {
+    @job is some(after) and keeps_lines(after, before)
   }
 
   @line += 1
@@ -104,4 +116,8 @@ pub fn Reader.add_line(edit self, bytes: [u8]) -> Job? {
 }
 
 // Returns the last job.
-pub fn Reader.finish(take self) -> Job? { @job }
+pub fn Reader.finish(take self) -> Job? {
+  claim identical(result, old @job)
+
+  @job
+}

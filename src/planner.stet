@@ -110,6 +110,12 @@ pub fn plan(supplier: Catalog, job: Job) -> Plan {
       and 0 <= order.packing.leftover < order.listing.pack_size
   }
 
+  // The need that's printed is the true one, and no part has a second order with its own leftovers.
+  claim every order in result.orders { order.need == supplied(result.orders, order.part) }
+  claim every i in 0..result.orders.size {
+    every j in 0..i { result.orders[j].part != result.orders[i].part }
+  }
+
   // No row that might be for this vehicle has a whole set of its old parts left in the orders.
   claim every row in supplier.rows {
     if may_cover(supplier, row, job.serial) {
