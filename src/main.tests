@@ -181,3 +181,15 @@ test "however lines end or arrive, each job is written when the next starts" (se
     _ = process.wait_for_exit(1s)
   })
 }
+
+const example_table: [u8] = embed "../examples/table.csv"
+const example_jobs: [u8] = embed "../examples/jobs.txt"
+const example_orders: [u8] = embed "../examples/orders.txt"
+
+// A thorough run also damages these files, and looks for a panic.
+test "README.md's example gives its orders" with scenarios {
+  files: List<(Str, [u8])> = [("table.csv", example_table), ("jobs.txt", example_jobs)]
+  scenarios.run(main, autostart: false, files: files, () => {
+    expect run_command("table.csv jobs.txt").stdout == example_orders.utf8_lossy()
+  })
+}
