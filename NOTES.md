@@ -7,12 +7,24 @@
 - **If leaving out one flagged line would clear another, which should go?** When both doubts hang on
   kits, both lines are flagged, since choosing is a guess. Rarely, then, a part is flagged for a short
   kit that the printed order could complete, as a flagged line had drawn its parts into a larger kit.
+  And with `A + RING -> KIT` and no RING on sale, one RING too many flags A and every RING line.
+- **When kits would wait for one another, should they be flagged?** They aren't. With `A -> X`,
+  `B -> Y`, `A + Y -> K1` and `B + X -> K2`, a job for A and B gets one kit, and the order of the table's
+  rows decides which. Among such rows a kit can also be missed. That order also decides, of three
+  kits that compete in a chain, which two are flagged as rivals.
+- **Should a circle flag a job that has too few pieces to go round it?** It does, as the table is
+  suspect. With `K -> A` and `A + 2 x B -> K`, K is replaced in a job with no B, but flagged beside one B.
+- **Should every job have a `serial` line, and the table list its series?** Neither has to, so two
+  typing slips can still order a wrong part. After `jbo Truck` or `Job#3` with no serial line, that line
+  is flagged, but the parts below it get the serial of the job before. And a row for JF40, meant for
+  FJ40, is taken to be for another model, with no flag.
 - **Does a companion that the job also lists count once or twice?** Twice, since a spare adapter
   costs less than a missing one. The trail shows both.
 - **When two rows for a part both cover a vehicle, does the narrower or the later one win?** Neither.
   If they disagree, the part is flagged.
 - **What does a real supplier's table look like?** The spec gives no formats, so README.md's are ours.
   A serial that ends in a letter, such as 24100001A, isn't read, since the letter's order is unknown.
+  A VIN isn't decoded: all the digits after its last letter are taken as its number.
 
 ## Rules that must always hold
 1. I'm never given a replacement that's meant for other serial numbers.
@@ -36,8 +48,8 @@
   gives nothing to a kit, so the kit's other parts are replaced singly or flagged in turn.
 - Lines that come to a doubt with no kit on the way are set aside first, so they never put a kit in
   doubt. Lines whose doubts hang on kits are then flagged together.
-- A circle or an unsure row only flags a job that would use it.
-- Rows that say the same thing for overlapping ranges count as one.
+- A row that's unsure, or is on a circle, only flags a job that would use that row.
+- Rows that say the same thing for overlapping ranges count as one, if both surely cover the vehicle.
 - A serial is treated as unknown if no range in the table has its series, or if it has no separator
   and may be in a longer series that the table has, as HJ4712345 may be in HJ47.
 - A plain serial can't be compared with a range in a series, nor the other way round, so a part that

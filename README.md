@@ -38,7 +38,8 @@ option, and 3 if output was lost. examples/orders.txt shows kits, split parts an
 
 The `serial` line comes straight after the `job` line. Leave it out if you don't know the serial,
 and only the parts that depend on it are flagged. A serial is a number, which may have a series such
-as FJ40 before it. Put a space and a `#` before a description.
+as FJ40 before it. Put a hyphen between them, in the table too. Put a space and a `#` before a
+description.
 
 ## The table
 It's a CSV file with these eight headings, in any order. Other columns are ignored. Each row either
@@ -59,6 +60,7 @@ ordered. A table with a mistake in it is refused, with the line of each. NOTES.m
 ## What's proved and what's tested
 The proofs start from the table and the job as they were read, and stop at the plan that's printed.
 They don't say that a run finishes. A row "might be for" a vehicle unless its serial rules that out.
+A serial doesn't if its series could be mistaken for another, and telling when is only tested.
 
 Proved, for the plan that's made from any table and job:
 - Every replacement is one of the table's rows, with its range and its companions intact. None is
@@ -66,6 +68,7 @@ Proved, for the plan that's made from any table and job:
 - Less their leftovers, the orders are exactly what the unflagged lines ask for, minus what each
   replacement takes, plus its new parts and all of its companions.
 - Every order is for a part that's on sale, in its listed pack size, with less than a pack left over.
+  It states the true need, and no part has two orders.
 - No ordered number is replaced on its own by a row that might be for the vehicle. Nor do the orders,
   less their leftovers, hold all the old parts of such a kit.
 - A replacement is used only if every row for the same old parts that might be for the vehicle surely
@@ -75,8 +78,8 @@ Proved, for the plan that's made from any table and job:
 - A line is filled if its number is on sale and no row that might be for the vehicle replaces it,
   alone or in a kit, unless the job's quantities of it add up to more than 2^63 - 1.
 
-It's also proved that when the reader ends a job, it hands that job over unchanged, and starts the
-next with no serial and no lines.
+It's also proved that the reader keeps a job's part lines until it hands that job over unchanged, and
+that it starts the next with no serial and no lines. Recognizing a `job` line is only tested.
 
 Checked at run time: each doubt is traced back to some line, and the program stops if none is.
 
@@ -87,10 +90,14 @@ several, and vehicles from a series that the table doesn't know.
   end of its own can't change what the others get.
 - That a flag's trail and reason are true of the table. For a short kit, only examples check that
   it's short, and NOTES.md has a rare case where it may not look so.
-- Which kits are made up, and flagging different kits that compete for a part.
+- Which kits are made up, and flagging different kits that compete for a part. Where no rows compete
+  or wait for one another, the kits are compared with a plain model.
+- That a serial with no separator, or with words or digits added to its series, changes no order
+  except by flagging it. For a job's serial, the table has to have its true series.
 - The lines and steps that are printed under each order.
 - That each job in a list gets what it would get alone, and is written when the next one starts.
 - Reading the table and the jobs, and printing.
 
 Scripts run a table of 250,000 rows with 50,000 jobs, and a trail of 100,000 steps. The table is held
-in memory, with one job at a time. No test measures memory.
+in memory, with one job at a time. No test measures memory. Kits that are deeply tangled are slow: if
+some twenty share a part, and each gives the parts of all the larger ones, a job takes minutes or more.
