@@ -92,7 +92,7 @@ several, and vehicles from a series that the table doesn't know.
   it's short, and NOTES.md has a rare case where it may not look so.
 - Which kits are made up, and flagging different kits that compete for a part. Where no rows compete
   or wait for one another, the kits are compared with a plain model.
-- That a serial with no separator, or with words or digits added to its series, changes no order
+- That a serial with no separator, or with another word beside its series, changes no order
   except by flagging it. For a job's serial, the table has to have its true series.
 - The lines and steps that are printed under each order.
 - That each job in a list gets what it would get alone, and is written when the next one starts.
