@@ -34,6 +34,7 @@
 4. Every number that I'm told to order is on sale today, and hasn't been replaced for my vehicle.
 5. If a trail is circular or uncertain, my old number is flagged, and nothing is ordered for it.
 6. One job never changes another's order, and only one is held at a time.
+7. A job with a suspect line never gets a replacement that depends on a serial.
 
 ## Other rules
 - A replacement that covers the vehicle is followed even if the old part is still on sale. If none
@@ -58,6 +59,7 @@
   with a number added to its last letter, as FJ and FJ40 are.
 - A `serial` line anywhere but first in its job is flagged, and that job's serial is then unknown,
   since a `job` line may have been lost. Lines before the first `job` line are a job with no name.
+- A job has no suspect line if its serial is missing, unreadable, misplaced or treated as unknown.
 - A job list's lines may end with LF, CR LF, a CR alone or a word processor's soft line break.
 - In a job list, any kind of space is a space, and byte-order and zero-width marks are ignored.
 - A part line that can't be read is flagged, and the rest of its job goes ahead.

@@ -41,6 +41,14 @@ and only the parts that depend on it are flagged. A serial is a number, which ma
 as FJ40 before it. Put a hyphen between them, in the table too. Put a space and a `#` before a
 description.
 
+Leave a blank line before each `job` line, so that a typo in it is noticed. In a job whose serial would
+otherwise be used, a part line is *suspect* when all of these hold:
+- It's the first line after a blank line, not counting lines that are only a comment.
+- It can't be read, or its number is nowhere in the table's `part` column, alone or in a kit.
+- Its job has other part lines, readable or not, both above and below it.
+
+Its flag says that it may be a mistyped job line, and the whole job's serial is then unknown.
+
 ## The table
 It's a CSV file with these eight headings, in any order. Other columns are ignored. Each row either
 replaces parts or puts one on sale.

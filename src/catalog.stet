@@ -118,6 +118,11 @@ pub fn Catalog.rows_replacing(self, part: Str) -> [Row] {
   if @by_old_part.get(part) is some(rows) { rows } else { [] }
 }
 
+// Whether the number is in the table's `part` column, alone or in a kit.
+pub fn Catalog.has_part(self, part: Str) -> Bool {
+  @on_sale.has(part) or not @rows_replacing(part).is_empty()
+}
+
 // Returns another of the table's series that the serial can be read as being in.
 pub fn Catalog.other_reading(self, serial: Serial) -> Text? {
   claim (result is none) == every series in @known_series { not serial.may_be_in_longer(series) }

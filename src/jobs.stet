@@ -2,8 +2,8 @@
 import ./parts { Item }
 import ./serials { Serial }
 
-// A line of the list, as it was written.
-pub data Source { line: Int, text: Text }
+// A line of the list, as it was written. It follows a blank line even if comments come between.
+pub data Source { line: Int, text: Text, follows_blank: Bool }
 
 pub data Request { source: Source, item: Item }
 pub data Unreadable { source: Source, reason: Text }
@@ -20,7 +20,7 @@ spec fn keeps_lines(job: Job, before: Job) -> Bool {
     and job.requests[..before.requests.size] == before.requests
 }
 
-pub type Reader { job: Job? = none, line: Int = 0 }
+pub type Reader { job: Job? = none, line: Int = 0, follows_blank: Bool = false }
 
 pub fn Reader.new() -> Reader { Reader {} }
 
@@ -98,12 +98,14 @@ pub fn Reader.add_line(edit self, bytes: [u8]) -> Job? {
 
   @line += 1
   whole = as_seen(bytes.utf8_lossy())
-  if after_keyword(whole.trim(), "job") is some(name) { return replace(edit @job, Job { name }) }
-
+  if whole.is_blank() { @follows_blank = true }
   text = without_comment(whole.trim())
   if text.is_empty() { return none }
 
-  source = Source { line: @line, text: whole.trim() }
+  follows_blank = replace(edit @follows_blank, false)
+  if after_keyword(whole.trim(), "job") is some(name) { return replace(edit @job, Job { name }) }
+
+  source = Source { line: @line, text: whole.trim(), follows_blank }
   var job = @job.take() else Job {}
   if after_keyword(text, "serial") is some(serial) {
     job.add_serial(source, serial)

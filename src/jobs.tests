@@ -8,7 +8,7 @@ test "a job has a name, a serial and parts" {
     serial: Serial { series: "FJ40", number: 7 },
     requests: [
       Request {
-        source: Source { line: 5, text: "2 x a#1 # seal" },
+        source: Source { line: 5, text: "2 x a#1 # seal", follows_blank: true },
         item: Item { part: "A#1", quantity: 2 },
       },
     ],

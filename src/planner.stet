@@ -5,11 +5,20 @@ import ./jobs { Job, Request }
 import ./ledger { Order, Step, gained, go_round, requested, supplied }
 import ./parts { PartNumber, amount }
 import ./serials { is_within }
+import ./suspects
 
 // A line that nothing is ordered for. `trail` leads from its number to the part that's in doubt.
 pub data Flag { request: Request, trail: List<Row>, stopped_at: PartNumber, doubt: Doubt }
 
-pub data Plan { filled: List<Request>, steps: List<Step>, orders: List<Order>, flags: List<Flag> }
+pub data Plan {
+  filled: List<Request>,
+  steps: List<Step>,
+  orders: List<Order>,
+  flags: List<Flag>,
+
+  // The lines that may be mistyped job lines. If there are any, the job's serial wasn't used.
+  suspect_lines: Set<Int>,
+}
 
 // The next step on the way from a part to one that's in doubt, which may be the part itself.
 type Link = in_doubt | replaced(row: Row, next: PartNumber)
@@ -140,7 +149,9 @@ pub fn plan(supplier: Catalog, job: Job) -> Plan {
     copies(line, result.filled, result.flags) == copies(line, job.requests, [])
   }
 
-  serial = if job.serial is some(given) and supplier.can_place(given) { job.serial } else { none }
+  suspect_lines = suspects.find(supplier, job)
+  is_placed = job.serial is some(given) and supplier.can_place(given)
+  serial = if is_placed and suspect_lines.is_empty() { job.serial } else { none }
   var open = copy job.requests, flags = List<Flag>()
   loop {
     invariant every line: Request { copies(line, open, flags) == copies(line, job.requests, []) }
@@ -155,6 +166,7 @@ pub fn plan(supplier: Catalog, job: Job) -> Plan {
         steps: tried.books.steps,
         orders: tried.books.orders(supplier),
         flags,
+        suspect_lines,
       }
     }
 

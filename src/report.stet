@@ -8,6 +8,7 @@ import ./planner { Flag, Plan }
 import ./trails { Tracer, Trail }
 
 const indent = "         "
+const suspect_warning = "this may be a mistyped job line, so this job's serial isn't used"
 
 // Keeps a name or a note on one line, so that it can't pass for an order or control the terminal.
 fn tidy(text: Str) -> Text { printf.replace_control_chars(text.words().list().join(" ")) }
@@ -27,9 +28,10 @@ fn row_line(row: Row, times: Int = 1) -> Text {
   text + ")\n"
 }
 
-fn heading(supplier: Catalog, job: Job) -> Text {
+fn heading(supplier: Catalog, job: Job, plan: Plan) -> Text {
   name = if job.name.is_empty() { "(no name)" } else { tidy(job.name) }
-  serial = job.serial else return "JOB    {name}, serial unknown\n"
+  trusted = if plan.suspect_lines.is_empty() { job.serial } else { none }
+  serial = trusted else return "JOB    {name}, serial unknown\n"
   remark = if supplier.can_place(serial) {
     ""
   } else if supplier.other_reading(serial) is some(series) {
@@ -78,7 +80,7 @@ fn unreadable_text(line: Unreadable) -> Text {
 }
 
 pub fn job_text(supplier: Catalog, job: Job, plan: Plan) -> Text {
-  var text = heading(supplier, job)
+  var text = heading(supplier, job, plan)
   tracer = Tracer.new(plan)
   for order in plan.orders.sorted_by(order => order.part[..]) {
     text.add(order_text(order, tracer.trail_to(order.part)))
@@ -86,7 +88,10 @@ pub fn job_text(supplier: Catalog, job: Job, plan: Plan) -> Text {
 
   flags = plan.flags.map(flag => (flag.request.source.line, flag_text(flag)))
     + job.unreadable.map(line => (line.source.line, unreadable_text(line)))
-  for (_, flag) in flags.sorted() { text.add(flag) }
+  for (line, flag) in flags.sorted() {
+    text.add(flag)
+    if plan.suspect_lines.has(line) { text.add("{indent}{suspect_warning}\n") }
+  }
 
   text + "\n"
 }

@@ -89,3 +89,17 @@ test "when a typo joins two vehicles' jobs, what's ordered is right for either" 
     }
   }
 }
+
+test "a job whose serial wouldn't be used anyway has no suspect line" {
+  rows: List<Text> = ["A,B,,HJ-1", "A,C,,HJ47-1"]
+  (first, last) = each(
+    ("job", "A"),
+    ("serial ?", "A"),
+    ("serial FJ40-5", "A"),
+    ("serial HJ475", "A"),
+    ("serial HJ47-5", "serial HJ47-6"),
+  )
+  (_, text) = run_text(rows, [first, "A", "", "jbo Truck", "A", last])
+  (_, unbroken) = run_text(rows, [first, "A", "#", "jbo Truck", "A", last])
+  expect text == unbroken and not text.contains(warning)
+}
