@@ -78,6 +78,11 @@ pub type Catalog {
 
   claim every series: Text { @known_series.has(series) == mentions(@rows, series) }
 
+// Whether the number is in the table's `part` column, alone or in a kit.
+pub spec fn is_listed(supplier: Catalog, part: Str) -> Bool {
+  supplier.on_sale.has(part) or any row in supplier.rows { row.old_parts.has(part) }
+}
+
 // Whether the serial is in one of the table's series, and can't be read as in another of them.
 pub spec fn is_placed(supplier: Catalog, serial: Serial) -> Bool {
   mentions(supplier.rows, serial.series) and every series: Text {
@@ -118,8 +123,9 @@ pub fn Catalog.rows_replacing(self, part: Str) -> [Row] {
   if @by_old_part.get(part) is some(rows) { rows } else { [] }
 }
 
-// Whether the number is in the table's `part` column, alone or in a kit.
 pub fn Catalog.has_part(self, part: Str) -> Bool {
+  claim result == is_listed(self, part)
+
   @on_sale.has(part) or not @rows_replacing(part).is_empty()
 }
 

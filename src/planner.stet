@@ -5,7 +5,7 @@ import ./jobs { Job, Request }
 import ./ledger { Order, Step, gained, go_round, requested, supplied }
 import ./parts { PartNumber, amount }
 import ./serials { is_within }
-import ./suspects
+import ./suspects { may_be_two_jobs, trusted_serial }
 
 // A line that nothing is ordered for. `trail` leads from its number to the part that's in doubt.
 pub data Flag { request: Request, trail: List<Row>, stopped_at: PartNumber, doubt: Doubt }
@@ -80,7 +80,7 @@ spec fn is_open_to_doubt(supplier: Catalog, job: Job, part: Str) -> Bool {
   not supplier.on_sale.has(part)
     or requested(job.requests, part) > Int.max_value()
     or any row in supplier.rows {
-      row.old_parts.has(part) and may_cover(supplier, row, job.serial)
+      row.old_parts.has(part) and may_cover(supplier, row, trusted_serial(supplier, job))
     }
 }
 
@@ -95,11 +95,17 @@ pub fn plan(supplier: Catalog, job: Job) -> Plan {
     is_within(job.serial, step.row.serials) and not step.row.is_unsure
   }
 
+  // A job with a suspect line never gets a replacement that depends on a serial.
+  claim if may_be_two_jobs(supplier, job) {
+    every step in result.steps { step.row.serials is :every_vehicle }
+  }
+
   // Every row for the same old parts that might be for this vehicle surely is, and says the same.
   claim every step in result.steps {
     every other in supplier.rows {
-      if other.old_parts == step.row.old_parts and may_cover(supplier, other, job.serial) {
-        confirms(other, step.row, job.serial)
+      if other.old_parts == step.row.old_parts
+          and may_cover(supplier, other, trusted_serial(supplier, job)) {
+        confirms(other, step.row, trusted_serial(supplier, job))
       }
     }
   }
@@ -127,7 +133,7 @@ pub fn plan(supplier: Catalog, job: Job) -> Plan {
 
   // No row that might be for this vehicle has a whole set of its old parts left in the orders.
   claim every row in supplier.rows {
-    if may_cover(supplier, row, job.serial) {
+    if may_cover(supplier, row, trusted_serial(supplier, job)) {
       any part, quantity in row.old_parts { supplied(result.orders, part) < quantity }
     }
   }
@@ -136,7 +142,7 @@ pub fn plan(supplier: Catalog, job: Job) -> Plan {
   claim every order in result.orders {
     every row in supplier.rows {
       if row.old_parts.size == 1 and amount(row.old_parts, order.part) == 1 {
-        not may_cover(supplier, row, job.serial)
+        not may_cover(supplier, row, trusted_serial(supplier, job))
       }
     }
   }
