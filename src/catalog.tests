@@ -93,9 +93,26 @@ test "any number that the table takes is the same part in a job" (seed: u64) {
   }
 }
 
+const lost_row = "a quote here isn't closed until a later row, which would be lost"
+
 test "ditto marks don't hide the row between them" {
   expect mistakes_in(samples.table_text(["X,B,,,,,,\"", "A,B,,,,,,\"", "A,,,,,1"]))
-    == ["2: a quote here isn't closed until a later row, which would be lost"]
+    == ["2: {lost_row}"]
+}
+
+test "a stray quote in the headings doesn't hide the first row" {
+  expect mistakes_in("{headings},{each("\"", "\"remark")}\nA,B,,,,,,,5/8\"\nA,,,,,1,,,\n")
+    == ["1: {lost_row}"]
+}
+
+test "stray quotes don't hide a row after a CR alone" {
+  expect mistakes_in("{headings}\nA,,,,,1,,\"Hose\rA,B,,,,,,5/8\"\n") == ["2: {lost_row}"]
+}
+
+test "stray quotes don't hide a row when another cell has several lines" {
+  note = each("\"Hose", "\"Hose, heater")
+  expect mistakes_in("{headings},remark\nA,,,,,1,,\"Two\nlines\",{note}\nA,B,,,,,,,5/8\"\n")
+    == ["2: {lost_row}"]
 }
 
 test "whatever its notes hold, a table is refused or has all of its rows" (seed: u64) {

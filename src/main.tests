@@ -1,7 +1,7 @@
 // These tests run the real main on a simulated machine.
 import random { Rng }
 import server/scenarios { CommandResult, becomes_true, run_command, start_command }
-import ./samples { table_text }
+import ./samples { headings, table_text }
 import ./worlds { World, lines_starting, make_world }
 
 const early_job = "job Early\nserial 99\nA\n"
@@ -288,4 +288,29 @@ test "an unknown number isn't suspect if it's first, last or after no blank line
     """
   stderr = "renumber: 5 lines flagged\n"
   check_run(pump_table(), input, CommandResult { exit_code: 1, stdout, stderr })
+}
+
+fn refusal_for_quote(line: Int) -> CommandResult {
+  message = "a quote here isn't closed until a later row, which would be lost"
+  CommandResult { exit_code: 2, stderr: "renumber: table line {line}: {message}\n" }
+}
+
+test "a comma after a stray quote doesn't get a replaced part ordered" with scenarios {
+  rows = """
+    WP-1,,,,,1,,Water pump
+    HA-7,,,,,1,,"Hose, heater
+    WP-1,WP-2,,,,,,Pump 5/8"
+    WP-2,,,,,1,,Pump
+    """
+  check_run("{headings}\n{rows}\n", "job Ute\nWP-1\n", refusal_for_quote(3))
+}
+
+test "a note's second line may have six commas, but not seven" with scenarios {
+  stdout = "JOB    Ute, serial unknown\n"
+    + "ORDER  1 x HA-7  # Hose, fits: A, B, C, D, E, F, G\n         line 2: HA-7\n\n"
+  (models, expected) = each(
+    ("A, B, C, D, E, F, G", CommandResult { stdout }),
+    ("A, B, C, D, E, F, G, H", refusal_for_quote(2)),
+  )
+  check_run("{headings}\nHA-7,,,,,1,,\"Hose, fits:\n{models}\"\n", "job Ute\nHA-7\n", expected)
 }
