@@ -1,4 +1,4 @@
-import random
+import random { Rng }
 import ./samples { catalog_of, headings }
 
 fn mistakes_in(text: Str) -> List<Text> {
@@ -115,25 +115,92 @@ test "stray quotes don't hide a row when another cell has several lines" {
     == ["2: {lost_row}"]
 }
 
+// Where a table has its note, and then its remark, among the other columns.
+data Layout { note: Size, remark: Size }
+
+fn Layout.row(self, others: Str, note: Str, remark: Str) -> Text {
+  var cells = others.split(',').map(text => "{text}")
+  cells.insert(@note, note)
+  cells.insert(@remark, remark)
+  cells.join(",")
+}
+
+fn Layout.headings(self, remark: Str) -> Text {
+  @row(headings.trim_suffix(",note"), "note", remark)
+}
+
+fn words_with_commas(edit rng: Rng) -> Text {
+  "A" + ", B".repeat([0, 1, rng.below(10)][rng.below(3)])
+}
+
+fn lines_with_commas(edit rng: Rng, count: Size) -> Text {
+  end = ["\n", "\r\n"][rng.below(2)]
+  List.filled_by(count, _ => words_with_commas(edit rng)).join(end)
+}
+
+fn any_note(edit rng: Rng) -> Text {
+  count = 1 + rng.below(3)
+  match rng.below(10) {
+    0 => "\""
+    1 => "\"{lines_with_commas(edit rng, count)}"
+    2 => "{words_with_commas(edit rng)} 3/8\""
+    3 => "\"{lines_with_commas(edit rng, count)}\""
+    4 => "\"3/8\"\"\""
+    5 => "seal"
+    else => ""
+  }
+}
+
 test "whatever its notes hold, a table is refused or has all of its rows" (seed: u64) {
   var rng = random.new(seed)
-  proper: List<Text> = ["", "seal", "\"3/8\"\"\"", "\"fits:\nA, B, C, D, E, F, G, H, I, J\""]
-  stray: List<Text> = ["\"", "\"early", "3/8\""]
-  for _ in 0..20 {
-    has_strays = rng.below(4) > 0
-    notes = if has_strays { proper[..2] + stray } else { proper }
-    var text = "remark,{headings}\n"
+  for _ in 0..50 {
+    layout = Layout { note: rng.below(8), remark: rng.below(9) }
+    var text = layout.headings(any_note(edit rng))
     for index in 0..3 {
-      remark = if rng.below(2) == 0 { "" } else { notes[rng.below(notes.size)] }
-      text.add("{remark},P{index},NEW,,,,,,{notes[rng.below(notes.size)]}")
+      text.add(["\n", "\n", "\r\n", "\r\n", "\n\n", "\r"][rng.below(6)])
+      note = any_note(edit rng)
+      text.add(layout.row("P{index},NEW,,,,,", note, any_note(edit rng)))
+    }
+
+    supplier = parse(text) catch _ { continue }
+    for index in 0..3 { expect supplier.rows_replacing("P{index}").size == 1 }
+  }
+}
+
+test "a quoted note is refused just when two of its row's lines have a row's commas" (seed: u64) {
+  var rng = random.new(seed)
+  for _ in 0..20 {
+    layout = Layout { note: rng.below(8), remark: rng.below(9) }
+
+    // Between other columns, a longer note may also be refused as one that was left open.
+    names = layout.headings("remark")
+    count = 1 + rng.below(if names.starts_with("note") or names.ends_with("note") { 5 } else { 2 })
+    row = layout.row("A,NEW,,,,,", "\"{lines_with_commas(edit rng, count)}\"", "")
+    is_refused = row.lines().count(line => line.count(",") >= 8) >= 2
+    expect mistakes_in("{names}\n{row}\n").join("\n")
+      == if is_refused { "2: {lost_row}" } else { "" }
+  }
+}
+
+test "quoted notes with few commas are accepted in any columns, with every row" (seed: u64) {
+  var rng = random.new(seed)
+  notes: List<Text> = [
+    "",
+    "seal",
+    "\"3/8\"\"\"",
+    "\"fits:\nA, B, C, D\"",
+    "\"A, B\r\n\r\nC, D\r\n\"",
+  ]
+  for _ in 0..20 {
+    layout = Layout { note: rng.below(8), remark: rng.below(9) }
+    var text = layout.headings("remark")
+    for index in 0..3 {
       text.add(["\n", "\r\n", "\n\n"][rng.below(3)])
+      note = notes[rng.below(notes.size)]
+      text.add(layout.row("P{index},NEW,,,,,", note, notes[rng.below(notes.size)]))
     }
 
-    supplier = parse(text) catch _ {
-      expect has_strays
-      continue
-    }
-
+    supplier = parse(text)
     for index in 0..3 { expect supplier.rows_replacing("P{index}").size == 1 }
   }
 }
