@@ -35,6 +35,7 @@
 5. If a trail is circular or uncertain, my old number is flagged, and nothing is ordered for it.
 6. One job never changes another's order, and only one is held at a time.
 7. A job with a suspect line never gets a replacement that depends on a serial.
+8. Whatever its notes hold, a table is either refused or has every row that I wrote.
 
 ## Other rules
 - A replacement that covers the vehicle is followed even if the old part is still on sale. If none
@@ -68,7 +69,9 @@
 - No word of a part number begins with #, and a table that has such a number is refused.
 - A serial that may have a space between its thousands, such as FJ40-41 200, isn't read.
 - A table that spells a series in two ways, such as FJ40 and FJ-40, is refused.
-- A note may have several lines, but a table is refused if stray quotes seem to join its rows.
+- The check for stray quotes covers the headings too, and takes a CR alone for the end of a line.
+- It also refuses a cell whose last line has a comma for each cell before it, if an earlier line has
+  one for each cell after it.
 - A part has one pack size, and a table that gives it two is refused.
 - A quantity that comes to more than 2^63 - 1 is flagged.
 - Orders are listed by part number, and then flags by line. An order's trail shows the whole job's

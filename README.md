@@ -65,6 +65,10 @@ replaces parts or puts one on sale.
 A serial range includes both ends, and an empty end is open. Only a part with a `pack` row can be
 ordered. A table with a mistake in it is refused, with the line of each. NOTES.md has the finer rules.
 
+A quoted note may have several lines. But two stray quotes can join rows, so a row is refused if two or
+more of its lines each have as many commas as a row needs, which is seven for eight columns. Every
+comma counts, even in a properly quoted note.
+
 ## What's proved and what's tested
 The proofs start from the table and the job as they were read, and stop at the plan that's printed.
 They don't say that a run finishes. A row "might be for" a vehicle unless its serial rules that out.

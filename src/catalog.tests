@@ -115,6 +115,12 @@ test "stray quotes don't hide a row when another cell has several lines" {
     == ["2: {lost_row}"]
 }
 
+test "a note of two lines that's left open doesn't hide a row, with a column after it" {
+  text = "{headings},price\nA,,,,,1,,\"Hose\nheater,4.50\nA,B,,,,,,5/8\",9.00\n"
+  expect mistakes_in(text) == ["2: {lost_row}"]
+  expect mistakes_in(text.replace("heater", "heater\"").replace("5/8\"", "")).is_empty()
+}
+
 // Where a table has its note, and then its remark, among the other columns.
 data Layout { note: Size, remark: Size }
 
@@ -155,10 +161,13 @@ test "whatever its notes hold, a table is refused or has all of its rows" (seed:
   var rng = random.new(seed)
   for _ in 0..50 {
     layout = Layout { note: rng.below(8), remark: rng.below(9) }
-    var text = layout.headings(any_note(edit rng))
+
+    // A heading's quote that's closed in another column reads as a wider table's headings.
+    has_odd_heading = rng.below(4) == 0
+    var text = layout.headings(if has_odd_heading { any_note(edit rng) } else { "remark" })
     for index in 0..3 {
       text.add(["\n", "\n", "\r\n", "\r\n", "\n\n", "\r"][rng.below(6)])
-      note = any_note(edit rng)
+      note = if has_odd_heading { "seal" } else { any_note(edit rng) }
       text.add(layout.row("P{index},NEW,,,,,", note, any_note(edit rng)))
     }
 
