@@ -314,3 +314,18 @@ test "a note's second line may have six commas, but not seven" with scenarios {
   )
   check_run("{headings}\nHA-7,,,,,1,,\"Hose, fits:\n{models}\"\n", "job Ute\nHA-7\n", expected)
 }
+
+test "a serial with no hyphen may be in a series that's three digits longer" with scenarios {
+  rows: List<Str> = ["FP-1,FP-2,,HZJ-100", "OF-1,OF-2,,HZJ105-100", "FP-2,,,,,1", "OF-2,,,,,1"]
+  input = "job Wagon\nserial HZJ10512345\nFP-1\n"
+  stdout = """
+    JOB    Wagon, serial HZJ10512345 (its series may be HZJ or HZJ105, so put a hyphen after it)
+    FLAG   line 3: FP-1
+             FP-1 is replaced for some serials, and this job's is missing or written another way:
+               1 x FP-1 -> 1 x FP-2  (table line 2, serials from HZJ-100)
+
+
+    """
+  stderr = "renumber: 1 line flagged\n"
+  check_run(table_text(rows), input, CommandResult { exit_code: 1, stdout, stderr })
+}

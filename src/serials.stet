@@ -11,6 +11,11 @@ pub data Serial {
 
 // HJ4712345 is read as an HJ, but may be an HJ47.
 pub fn Serial.may_be_in_longer(self, series: Str) -> Bool {
+  // The series may end anywhere after the last letter, however many digits it has.
+  claim result
+    == (@unbroken is some(whole)
+      and any end in @series.size + 1..=whole.size { whole.bytes[..end] == series.bytes })
+
   series.size > @series.size and @unbroken is some(whole) and whole.starts_with(series)
 }
 

@@ -1,3 +1,5 @@
+import random
+
 test "a serial is a number, with or without a series before it" {
   expect parse("41200") == Serial { series: "", number: 41200 }
   expect parse(each("FJ40-41200", "fj40 041200", "FJ40/41200"))
@@ -56,4 +58,18 @@ test "a range is described in words" {
 
 test "a serial reads back as it's written" (text: Text) {
   if parse(text) is some(serial) { expect parse(serial.text()) == serial }
+}
+
+test "with its hyphen left out, a serial is never ruled out of its own series" (seed: u64) {
+  var rng = random.new(seed)
+  for _ in 0..20 {
+    letters = List.filled_by(1 + rng.below(8), _ => ["H", "z", "J", "2F"][rng.below(4)]).join("")
+    series = letters + List.filled_by(1 + rng.below(9), _ => "{rng.below(10)}").join("")
+    number = List.filled_by(1 + rng.below(9), _ => "{rng.below(10)}").join("")
+
+    // It may be left out in the job, or in the table.
+    serial = parse(series + number) else panic("letters and then digits are a serial")
+    expect serial.may_be_in_longer(series.upper_ascii())
+    expect parse_range(series + number, "").fit(parse("{series}-{number}")) == :unknown
+  }
 }
