@@ -74,3 +74,10 @@ test "a note or a name can't forge an order or control the terminal" {
   expect text_for(["A,,,,,1,,\"Seal\nORDER 9 x B\""], ["job \u{1b}[2J", "A"]).lines()[..2]
     == ["JOB    \u{fffd}[2J, serial unknown", "ORDER  1 x A  # Seal ORDER 9 x B"]
 }
+
+test "a serial with no separator may be in a series that the table spells with one" {
+  series = each("HZJ 105", "HZJ-105")
+  text = text_for(["A,B,,HZJ-100", "C,B,,{series}-100", "B,,,,,1"], ["serial HZJ10512345", "A"])
+  expect not text.contains("ORDER")
+  expect text.contains("(its series may be HZJ or {series}, so put a hyphen after it)")
+}
