@@ -206,7 +206,7 @@ test "a job's serial with no separator may flag a line, but never changes what i
   seed: u64,
 ) {
   var rng = random.new(seed)
-  series: List<Text> = ["FJ", "FJ0", "FJ4", "FJ40", "FJ400", "FJ400123", "2F"]
+  series: List<Text> = ["FJ", "FJ0", "FJ4", "FJ40", "FJ400", "FJ400123", "2F", "FJ 55", "F-J/6"]
   for _ in 0..10 {
     var world = make_world(edit rng, 1)
     for edit rule in world.rules { rule.series = series[rng.below(series.size)] }
@@ -215,7 +215,8 @@ test "a job's serial with no separator may flag a line, but never changes what i
     world.serial = vehicle
 
     var lines = world.job_lines()
-    lines[0] = "serial {vehicle.series}{vehicle.number.zero_pad(1 + rng.below(3))}"
+    joined = vehicle.series.replace(" ", "").replace("-", "").replace("/", "")
+    lines[0] = "serial {joined}{vehicle.number.zero_pad(1 + rng.below(3))}"
     world.check_what_is_ordered(world.table_rows(), lines)
   }
 }
