@@ -53,7 +53,7 @@
 - A row that's unsure, or is on a circle, only flags a job that would use that row.
 - Rows that say the same thing for overlapping ranges count as one, if both surely cover the vehicle.
 - A serial is treated as unknown if no range in the table has its series, or if it has no separator
-  and may be in a longer series that the table has, as HJ4712345 may be in HJ47.
+  and may be in a longer series that the table has, as HJ4712345 may be in HJ47 or HJ 47.
 - A plain serial can't be compared with a range in a series, nor the other way round, so a part that
   depends on that is flagged.
 - Nor can two series be compared if one is the other with more words, as FJ40 and FJ40-4O are, or

@@ -85,9 +85,11 @@ pub spec fn is_listed(supplier: Catalog, part: Str) -> Bool {
 
 // Whether the serial is in one of the table's series, and can't be read as in another of them.
 pub spec fn is_placed(supplier: Catalog, serial: Serial) -> Bool {
-  mentions(supplier.rows, serial.series) and every series: Text {
-    if mentions(supplier.rows, series) { not serial.may_be_in_longer(series) }
-  }
+  mentions(supplier.rows, serial.series)
+    and every joined, _ in supplier.spellings { not serial.may_be_in_longer(joined) }
+    and every series: Text {
+      if mentions(supplier.rows, series) { not serial.may_be_in_longer(series) }
+    }
 }
 
 // Whether a row is for this vehicle, or might be. Only a serial that the table knows rules one out.
@@ -131,12 +133,19 @@ pub fn Catalog.has_part(self, part: Str) -> Bool {
 
 // Returns another of the table's series that the serial can be read as being in.
 pub fn Catalog.other_reading(self, serial: Serial) -> Text? {
-  claim (result is none) == every series in @known_series { not serial.may_be_in_longer(series) }
+  claim (result is none)
+    == (every series in @known_series { not serial.may_be_in_longer(series) }
+      and every joined, _ in @spellings { not serial.may_be_in_longer(joined) })
 
   if serial.unbroken is none { return none }
 
   for series in @known_series {
     if serial.may_be_in_longer(series) { return series }
+  }
+
+  // HZJ10512345 may also be an HZJ 105.
+  for joined, series in @spellings {
+    if serial.may_be_in_longer(joined) { return series }
   }
 
   none
