@@ -30,6 +30,15 @@ awk 'BEGIN { print "serial 5"; for (i = 0; i < 50000; i++) print "A" i "\nD" i }
 expect_count 50000 '^ORDER  1 x K'
 expect_count 1 '^ORDER  5000 packs of BOLT'
 
+# One job with 50,000 suspect lines, so that none of its 50,000 old parts can be ordered.
+code=0
+awk 'BEGIN { print "serial 5\nBOLT"; for (i = 0; i < 50000; i++) print "\njbo " i "\nA" i }' |
+  "$PROGRAM" wide.csv > out 2> err || code=$?
+test "$code" = 1
+expect_count 50000 'may be a mistyped job line'
+expect_count 100000 '^FLAG'
+expect_count 1 '^ORDER'
+
 # A chain of 100,000 replacements, and then the same chain closed into a circle.
 awk -v headings=$headings 'BEGIN {
   print headings; print "P100000,,,,,1,,"
