@@ -1,30 +1,13 @@
 # Notes
 
 ## Open questions
-- **Should a whole kit be ordered for a job that needs only some of it?** The spec allows no surplus
-  but pack leftovers, so it isn't. A part that comes no other way is flagged, and the flag names the
-  kit. A table that wants the kit ordered anyway can give that part a row of its own.
-- **If leaving out one flagged line would clear another, which should go?** When both doubts hang on
-  kits, both lines are flagged, since choosing is a guess. Rarely, then, a part is flagged for a short
-  kit that the printed order could complete, as a flagged line had drawn its parts into a larger kit.
-  And with `A + RING -> KIT` and no RING on sale, one RING too many flags A and every RING line.
-- **When kits would wait for one another, should they be flagged?** They aren't. With `A -> X`,
-  `B -> Y`, `A + Y -> K1` and `B + X -> K2`, a job for A and B gets one kit, and the order of the table's
-  rows decides which. Among such rows a kit can also be missed. That order also decides, of three
-  kits that compete in a chain, which two are flagged as rivals.
-- **Should a circle flag a job that has too few pieces to go round it?** It does, as the table is
-  suspect. With `K -> A` and `A + 2 x B -> K`, K is replaced in a job with no B, but flagged beside one B.
-- **Should every job have a `serial` line, and the table list its series?** Neither has to, so two
-  typing slips can still order a wrong part. After `jbo Truck` or `Job#3` with no serial line, that line
-  is flagged, but the parts below it get the serial of the job before. And a row for JF40, meant for
-  FJ40, is taken to be for another model, with no flag.
-- **Does a companion that the job also lists count once or twice?** Twice, since a spare adapter
-  costs less than a missing one. The trail shows both.
-- **When two rows for a part both cover a vehicle, does the narrower or the later one win?** Neither.
-  If they disagree, the part is flagged.
-- **What does a real supplier's table look like?** The spec gives no formats, so README.md's are ours.
-  A serial that ends in a letter, such as 24100001A, isn't read, since the letter's order is unknown.
-  A VIN isn't decoded: all the digits after its last letter are taken as its number.
+- **May a few more notes be refused, so that no row is lost?** They are. A note of several lines in a
+  middle column splits its row's commas, so README.md's count alone would lose the second row here,
+  where a price follows the note. A properly quoted note of this shape is refused too.
+
+      HA-7,,,,,1,,"Hose
+      heater,4.50
+      WP-1,WP-2,,,,,,Pump 5/8",9.00
 
 ## Rules that must always hold
 1. I'm never given a replacement that's meant for other serial numbers.
@@ -41,17 +24,30 @@
 - A replacement that covers the vehicle is followed even if the old part is still on sale. If none
   covers it, an old part that's on sale is ordered as it is.
 - Companions from every step of a trail are ordered, and are themselves replaced if they're old.
+- A companion that the job also lists counts twice, and the trail shows both.
 - A job's lines are pooled before kits and packs are made up. Leftovers don't pass to the next job.
+- A kit isn't ordered for a job that needs only some of it. A part that comes no other way is flagged,
+  and the flag names the kit. To have the kit ordered anyway, give that part a row of its own.
 - Whole kits come before single replacements, and a kit of more pieces comes before one of fewer.
   Kits of the same size that want the same part are flagged if there isn't enough for them all.
 - A row waits for the rows that give it a part, and for larger kits that want one of its parts. Among
   rows that would wait for one another, the largest that has its parts goes first.
+- Kits that would wait for one another aren't flagged. With `A -> X`, `B -> Y`, `A + Y -> K1` and
+  `B + X -> K2`, a job for A and B gets one kit, and the order of the table's rows decides which. Among
+  such rows a kit can also be missed. That order also decides, of three kits that compete in a chain,
+  which two are flagged as rivals.
 - A line is flagged whole, and so is every other line that leads to the same doubt. A flagged line
   gives nothing to a kit, so the kit's other parts are replaced singly or flagged in turn.
 - Lines that come to a doubt with no kit on the way are set aside first, so they never put a kit in
-  doubt. Lines whose doubts hang on kits are then flagged together.
+  doubt. Lines whose doubts hang on kits are then flagged together, even if leaving one out would clear
+  another. Rarely, then, a part is flagged for a short kit that the printed order could complete. And
+  with `A + RING -> KIT` and no RING on sale, one RING too many flags A and every RING line.
 - A row that's unsure, or is on a circle, only flags a job that would use that row.
+- A circle flags a job even if it has too few pieces to go round. With `K -> A` and `A + 2 x B -> K`,
+  K is replaced in a job with no B, but flagged beside one B.
+- If two rows for a part both cover a vehicle and disagree, neither wins, and the part is flagged.
 - Rows that say the same thing for overlapping ranges count as one, if both surely cover the vehicle.
+- A `serial` line is optional, and the table needn't list its series.
 - A serial is treated as unknown if no range in the table has its series, or if it has no separator
   and may be in a longer series that the table has, as HJ4712345 may be in HJ47 or HJ 47.
 - A plain serial can't be compared with a range in a series, nor the other way round, so a part that
@@ -68,6 +64,9 @@
   them, but hyphens and leading zeros do. In a serial, leading zeros don't matter.
 - No word of a part number begins with #, and a table that has such a number is refused.
 - A serial that may have a space between its thousands, such as FJ40-41 200, isn't read.
+- Nor is one that ends in a letter, such as 24100001A. A VIN isn't decoded: all the digits after its
+  last letter are taken as its number.
+- The table and the job list have the formats that README.md gives.
 - A table that spells a series in two ways, such as FJ40 and FJ-40, is refused.
 - The check for stray quotes covers the headings too, and takes a CR alone for the end of a line.
 - It also refuses a cell whose last line has a comma for each cell before it, if an earlier line has

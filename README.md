@@ -69,14 +69,29 @@ A quoted note may have several lines. But two stray quotes can join rows, so a r
 more of its lines each have as many commas as a row needs, which is seven for eight columns. Every
 comma counts, even in a properly quoted note.
 
+## Limits
+- A mistyped job line goes unnoticed as such if it has neither a blank line before it nor a `serial`
+  line after it. So does one that's commented out and has no `serial` line after it.
+- So does one with no `serial` line after it, if the job above it has no part lines.
+- A row with a misspelled series, such as JF40, or a first_serial of `from 100`, may be taken to be for
+  another model.
+- If neither the table nor the job has separators, FJ4510000 counts as inside "from FJ4050000".
+- Stray quotes can still hide a row that's short of commas, or rows after a quote that opens in the
+  headings and closes in another column.
+
 ## What's proved and what's tested
 The proofs start from the table and the job as they were read, and stop at the plan that's printed.
 They don't say that a run finishes. A row "might be for" a vehicle unless its serial rules that out.
-A serial doesn't if its series could be mistaken for another, and telling when is only tested.
+A serial doesn't if its job has a suspect line. Nor does it if its series could be mistaken for
+another, and telling when is only tested, apart from the one case below.
 
 Proved, for the plan that's made from any table and job:
 - Every replacement is one of the table's rows, with its range and its companions intact. None is
   used outside its serial range, or if it's marked unsure.
+- A job with a suspect line gets no replacement that has a serial range. Noticing the blank line
+  before it is only tested.
+- A serial that was read as having no separator counts as unknown if it begins with a longer series
+  that the table has, of any length.
 - Less their leftovers, the orders are exactly what the unflagged lines ask for, minus what each
   replacement takes, plus its new parts and all of its companions.
 - Every order is for a part that's on sale, in its listed pack size, with less than a pack left over.
@@ -106,6 +121,8 @@ several, and vehicles from a series that the table doesn't know.
   or wait for one another, the kits are compared with a plain model.
 - That a serial with no separator, or with another word beside its series, changes no order
   except by flagging it. For a job's serial, the table has to have its true series.
+- Which lines are marked as suspect, against a plain model.
+- That a table with stray quotes in its notes is either refused or has all of its rows.
 - The lines and steps that are printed under each order.
 - That each job in a list gets what it would get alone, and is written when the next one starts.
 - Reading the table and the jobs, and printing.
