@@ -206,7 +206,9 @@ test "a job's serial with no separator may flag a line, but never changes what i
   seed: u64,
 ) {
   var rng = random.new(seed)
-  series: List<Text> = ["FJ", "FJ0", "FJ4", "FJ40", "FJ400", "FJ400123", "2F", "FJ 55", "F-J/6"]
+  series: List<Text> = [
+    "FJ", "FJ0", "FJ4", "FJ40", "FJ400", "FJ400123", "2F", "FJ 5500", "F-J/6000",
+  ]
   for _ in 0..10 {
     var world = make_world(edit rng, 1)
     for edit rule in world.rules { rule.series = series[rng.below(series.size)] }
