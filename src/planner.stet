@@ -1,6 +1,6 @@
 // Turns a job into orders and flags.
 import ./attempt { Attempt, Doubt }
-import ./catalog { Catalog, Row, confirms, includes, may_cover }
+import ./catalog { Catalog, Row, confirms, includes, is_placed, may_cover }
 import ./jobs { Job, Request }
 import ./ledger { Order, Step, gained, go_round, requested, supplied }
 import ./parts { PartNumber, amount }
@@ -100,6 +100,11 @@ pub fn plan(supplier: Catalog, job: Job) -> Plan {
     every step in result.steps { step.row.serials is :every_vehicle }
   }
 
+  // Nor does one whose serial is in no series of the table's, or may be in two.
+  claim if job.serial is some(given) and not is_placed(supplier, given) {
+    every step in result.steps { step.row.serials is :every_vehicle }
+  }
+
   // Every row for the same old parts that might be for this vehicle surely is, and says the same.
   claim every step in result.steps {
     every other in supplier.rows {
@@ -156,8 +161,8 @@ pub fn plan(supplier: Catalog, job: Job) -> Plan {
   }
 
   suspect_lines = suspects.find(supplier, job)
-  is_placed = job.serial is some(given) and supplier.can_place(given)
-  serial = if is_placed and suspect_lines.is_empty() { job.serial } else { none }
+  is_known = job.serial is some(given) and supplier.can_place(given)
+  serial = if is_known and suspect_lines.is_empty() { job.serial } else { none }
   var open = copy job.requests, flags = List<Flag>()
   loop {
     invariant every line: Request { copies(line, open, flags) == copies(line, job.requests, []) }

@@ -18,6 +18,7 @@ spec fn splits(job: Job, source: Source) -> Bool {
   source.follows_blank and has_line_above(job, source.line) and has_line_below(job, source.line)
 }
 
+// Whether some line is suspect, or would be if the job had a serial to use.
 pub spec fn may_be_two_jobs(supplier: Catalog, job: Job) -> Bool {
   any line in job.unreadable { splits(job, line.source) } or any line in job.requests {
     splits(job, line.source) and not is_listed(supplier, line.item.part)
