@@ -1,24 +1,24 @@
 # Notes
 
 ## Open questions
-- **May a few more notes be refused, so that no row is lost?** They are. A note of several lines in a
-  middle column splits its row's commas, so README.md's count alone would lose the second row here,
-  where a price follows the note. A properly quoted note of this shape is refused too.
-
-      HA-7,,,,,1,,"Hose
-      heater,4.50
-      WP-1,WP-2,,,,,,Pump 5/8",9.00
+None.
 
 ## Rules that must always hold
 1. I'm never given a replacement that's meant for other serial numbers.
 2. A replacement never comes without the adapters and other companions that it needs.
 3. What I order covers what the job needs: nothing is lost, nothing is added, and I'm told what will
-   be left over from each pack.
+   be left over from each pack. With a total, that's all the jobs' needs, less what's on the shelf.
 4. Every number that I'm told to order is on sale today, and hasn't been replaced for my vehicle.
 5. If a trail is circular or uncertain, my old number is flagged, and nothing is ordered for it.
-6. One job never changes another's order, and only one is held at a time.
+6. One job never changes what another needs, or its order if there's no total. Only one is held at a
+   time, and memory doesn't grow with the number of jobs.
 7. A job with a suspect line never gets a replacement that depends on a serial.
 8. Whatever its notes hold, a table is either refused or has every row that I wrote.
+9. For every part, the old shelf plus what I order equals what the unflagged lines need plus the new
+   shelf.
+10. I never take more than the shelf has, or order a pack that I could do without.
+11. `--total`, `--shelf` and `--new-shelf` never change what a job needs or what's flagged, and never
+    overwrite a file.
 
 ## Other rules
 - A replacement that covers the vehicle is followed even if the old part is still on sale. If none
@@ -26,6 +26,7 @@
 - Companions from every step of a trail are ordered, and are themselves replaced if they're old.
 - A companion that the job also lists counts twice, and the trail shows both.
 - A job's lines are pooled before kits and packs are made up. Leftovers don't pass to the next job.
+  With a total, kits are still made up for each job alone, but packs are made up once.
 - A kit isn't ordered for a job that needs only some of it. A part that comes no other way is flagged,
   and the flag names the kit. To have the kit ordered anyway, give that part a row of its own.
 - Whole kits come before single replacements, and a kit of more pieces comes before one of fewer.
@@ -70,8 +71,22 @@
 - A table that spells a series in two ways, such as FJ40 and FJ-40, is refused.
 - The check for stray quotes covers the headings too, and takes a CR alone for the end of a line.
 - It also refuses a cell whose last line has a comma for each cell before it, if an earlier line has
-  one for each cell after it.
+  one for each cell after it. So a properly quoted note of several lines in a middle column may be
+  refused.
 - A part has one pack size, and a table that gives it two is refused.
-- A quantity that comes to more than 2^63 - 1 is flagged.
+- A quantity that comes to more than 2^63 - 1 in one job is flagged.
 - Orders are listed by part number, and then flags by line. An order's trail shows the whole job's
   quantities at each step, and a flag's shows the table's rows as they're written.
+- If a part's total passes 2^63 - 1, every job is still written, but there's no TOTAL block and no new
+  shelf list. That's so even if the shelf would have brought the order below it.
+- The TOTAL heading counts every job that's written, even one with no parts, and every FLAG line. Its
+  numbers have no commas.
+- Where a number's lines on the shelf list add up to more than 2^63 - 1, each line that doesn't fit is
+  reported.
+- A number's description comes from the first of its shelf lines that has one, even a line for 0. A
+  bare # isn't a description. Its spaces and marks are read as a job list's are, and a byte that isn't
+  UTF-8 becomes U+FFFD.
+- The new shelf list has none of the old one's blank lines or whole-line comments. If nothing is left,
+  it's an empty file.
+- Anything that has the new shelf list's name refuses the run, even a folder or a broken link. A file
+  that appears there during the run is left alone, and the exit code is 3.
