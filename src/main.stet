@@ -1,4 +1,4 @@
-// renumber TABLE [JOBS]
+// renumber TABLE [JOBS] [--total]
 import cli
 import io
 import system
@@ -7,6 +7,7 @@ import ./jobs { Job }
 import ./lines { Splitter }
 import ./planner
 import ./report
+import ./totals { Totals }
 
 // Rewrites parts lists from old manuals into numbers that can be ordered today.
 //
@@ -18,11 +19,16 @@ import ./report
 data Options {
   supplier: cli.File,     // the supplier's replacement table
   jobs: cli.FileOrDash?,  // the job list, or else standard input
+  total: Bool,            // make one order for all the jobs
 }
 
 Options is cli.Cli { supplier as "TABLE", jobs as "JOBS" }
 
-type Failure = bad_table(List<catalog.Mistake>) | read_failed(Text) | write_failed(Text)
+type Failure =
+  | bad_table(List<catalog.Mistake>)
+  | read_failed(Text)
+  | refused(Text)
+  | write_failed(Text)
 
 fn read_table(file: cli.File) -> Catalog {
   bytes = io.reader(file.path()).read_all() catch e { fail Failure.read_failed("{e}") }
@@ -37,27 +43,39 @@ fn for_each_line<E>(file: cli.FileOrDash?, handle: fn([u8]) fails E) {
   handle(splitter.finish())
 }
 
+fn write_output(text: Str) {
+  io.write_stdout(text) catch e { fail Failure.write_failed("the output is incomplete: {e}") }
+}
+
 // Returns the number of lines that it flagged.
-fn write_job(supplier: Catalog, job: Job) -> Int {
+fn write_job(supplier: Catalog, job: Job, edit total: Totals?) -> Int {
   plan = planner.plan(supplier, job)
-  io.write_stdout(report.job_text(supplier, job, plan)) catch e {
-    fail Failure.write_failed("the output is incomplete: {e}")
+  write_output(report.job_text(supplier, job, plan, has_total: total is not none))
+  if edit total is some(so_far) { so_far.add_job(plan.orders) }
+  plan.flags.size + job.unreadable.size
+}
+
+fn write_total(supplier: Catalog, total: Totals, flagged: Int) {
+  settled = total.settle(supplier) catch e {
+    fail Failure.refused("there's no total, since the jobs need more than 2^63 - 1 of {e.part}")
   }
 
-  plan.flags.size + job.unreadable.size
+  write_output(report.total_text(total.jobs, flagged, settled))
 }
 
 // Returns the number of lines that it flagged. A job that was only partly read isn't written.
 fn run(options: Options) -> Int {
   supplier = read_table(options.supplier)
+  var total = if options.total { some(Totals.new()) } else { none }
   var reader = jobs.Reader.new(), flagged = 0
   for_each_line(options.jobs, line => {
-    if reader.add_line(line) is some(job) { flagged += write_job(supplier, job) }
+    if reader.add_line(line) is some(job) { flagged += write_job(supplier, job, edit total) }
   }) catch io.Error(e) {
     fail Failure.read_failed("{e}")
   }
 
-  if reader.finish() is some(job) { flagged += write_job(supplier, job) }
+  if reader.finish() is some(job) { flagged += write_job(supplier, job, edit total) }
+  if total is some(all_jobs) { write_total(supplier, all_jobs, flagged) }
   flagged
 }
 
@@ -76,7 +94,7 @@ fn main() -> u8 {
 
         2
       }
-      :read_failed(message) => complain(2, message)
+      :read_failed(message) | :refused(message) => complain(2, message)
       :write_failed(message) => complain(3, message)
     }
   }

@@ -1,10 +1,12 @@
-// Writes a job's orders and flags. Each begins at the margin, and its trail is indented below it.
+// Writes a job's orders and flags, and the total. Each begins at the margin, and its trail is
+// indented below it.
 import printf
-import ./catalog { Catalog, Row }
+import ./catalog { Catalog, Listing, Row }
 import ./jobs { Job, Source, Unreadable }
 import ./ledger { Order }
 import ./parts { Bundle }
 import ./planner { Flag, Plan }
+import ./totals { Settlement }
 import ./trails { Tracer, Trail }
 
 const indent = "         "
@@ -43,18 +45,29 @@ fn heading(supplier: Catalog, job: Job, plan: Plan) -> Text {
   "JOB    {name}, serial {serial}{remark}\n"
 }
 
-fn order_text(order: Order, trail: Trail) -> Text {
+// Unlike `with_noun`, this puts no commas in the number.
+fn counted(count: Int, noun: Str) -> Text { "{count} {noun}{if count == 1 { "" } else { "s" }}" }
+
+fn note_text(listing: Listing) -> Text {
+  if listing.note.is_empty() { "" } else { "  # {tidy(listing.note)}" }
+}
+
+fn order_line(order: Order) -> Text {
   size = order.listing.pack_size
   packs = order.packing.packs
-  var text = if size == 1 {
-    "ORDER  {packs} x {order.part}"
-  } else {
-    "ORDER  {packs} {if packs == 1 { "pack" } else { "packs" }} of {order.part}"
-      + "  ({size} a pack: {order.need} needed, {order.packing.leftover} left over)"
-  }
+  note = note_text(order.listing)
+  if size == 1 { return "ORDER  {packs} x {order.part}{note}\n" }
 
-  if not order.listing.note.is_empty() { text.add("  # {tidy(order.listing.note)}") }
-  text.add("\n")
+  "ORDER  {counted(packs, "pack")} of {order.part}"
+    + "  ({size} a pack: {order.need} needed, {order.packing.leftover} left over){note}\n"
+}
+
+fn need_line(order: Order) -> Text {
+  "NEED   {order.need} x {order.part}{note_text(order.listing)}\n"
+}
+
+fn trail_text(trail: Trail) -> Text {
+  var text = ""
   for request in trail.requests {
     text.add("{indent}line {request.source.line}: {tidy(request.source.text)}\n")
   }
@@ -79,11 +92,12 @@ fn unreadable_text(line: Unreadable) -> Text {
   "{flag_heading(line.source)}{indent}{line.reason}\n"
 }
 
-pub fn job_text(supplier: Catalog, job: Job, plan: Plan) -> Text {
+pub fn job_text(supplier: Catalog, job: Job, plan: Plan, has_total: Bool = false) -> Text {
   var text = heading(supplier, job, plan)
   tracer = Tracer.new(plan)
   for order in plan.orders.sorted_by(order => order.part[..]) {
-    text.add(order_text(order, tracer.trail_to(order.part)))
+    text.add(if has_total { need_line(order) } else { order_line(order) })
+    text.add(trail_text(tracer.trail_to(order.part)))
   }
 
   flags = plan.flags.map(flag => (flag.request.source.line, flag_text(flag)))
@@ -93,5 +107,13 @@ pub fn job_text(supplier: Catalog, job: Job, plan: Plan) -> Text {
     if plan.suspect_lines.has(line) { text.add("{indent}{suspect_warning}\n") }
   }
 
+  text + "\n"
+}
+
+pub fn total_text(job_count: Int, flagged: Int, settled: Settlement) -> Text {
+  var text = "TOTAL  {counted(job_count, "job")}"
+  if flagged > 0 { text.add(", leaving out {counted(flagged, "flagged line")}") }
+  text.add("\n")
+  for order in settled.orders.sorted_by(order => order.part[..]) { text.add(order_line(order)) }
   text + "\n"
 }
