@@ -26,7 +26,7 @@ pub fn Reader.new() -> Reader { Reader {} }
 
 // Returns a line as it looks on a screen. A no-break space, or the byte-order mark of a second
 // file, would otherwise hide a job line, and that job would get the serial of the one before.
-fn as_seen(take line: Text) -> Text {
+pub fn as_seen(take line: Text) -> Text {
   if line.is_ascii() { return line }
 
   var seen = ""
@@ -39,7 +39,7 @@ fn as_seen(take line: Text) -> Text {
 }
 
 // A # inside a word belongs to the part number.
-fn without_comment(text: Str) -> Str {
+pub fn without_comment(text: Str) -> Str {
   for at, byte in text.bytes {
     if byte == '#' and (at == 0 or text[at - 1].is_space()) { return text[..at].trim() }
   }
@@ -48,7 +48,7 @@ fn without_comment(text: Str) -> Str {
 }
 
 // Returns the rest of a line such as "job Ute" or "Job: Ute".
-fn after_keyword(text: Str, keyword: Str) -> Str? {
+pub fn after_keyword(text: Str, keyword: Str) -> Str? {
   from text
 
   if not text.first_bytes(keyword.size).equals_no_case_ascii(keyword) { return none }

@@ -1,4 +1,4 @@
-// Part numbers and quantities, which job lists and the supplier's table write in the same way.
+// Part numbers and quantities, which job lists, shelf lists and the table write in the same way.
 
 // In upper case, with one space between its words.
 pub type PartNumber = Text
@@ -6,11 +6,16 @@ pub type PartNumber = Text
 pub type Quantity = Int where it >= 1
 pub data Item { part: PartNumber, quantity: Quantity }
 
+// Unlike a job, the shelf may have none of a part that it lists.
+pub type Count = Int where it >= 0
+pub data Stock { part: PartNumber, count: Count }
+
 // Parts that go together, as in "A + 2 x B".
 pub type Bundle = Map<PartNumber, Quantity>
 
 pub table ItemProblem | message: Str {
   bad_quantity        | "a quantity should be a whole number from 1, as in 2 x AB-123"
+  bad_count           | "a count should be a whole number from 0 to 2^63 - 1, as in 2 x AB-123"
   bad_number          | "a part number should be plain ASCII, with no plus, comma or semicolon"
   description         | "no word of a part number can begin with #, which starts a description"
   no_number           | "a part number is missing"
@@ -34,21 +39,34 @@ fn join_number(words: [Str]) -> PartNumber {
   number
 }
 
-// Reads "AB-123", "2 x AB-123" or "2x AB-123".
-pub fn parse_item(text: Str) -> Item {
-  upper = text.upper_ascii()
-  words = upper.words().list()
-  if words is [count, "X", ..] {
-    return Item { quantity: parse_quantity(count), part: join_number(words[2..]) }
-  }
+// Returns the count in "2 X AB-123" or "2X AB-123", and the words after it. With no count, it's 1.
+fn split_count(words: [Str]) -> (Str, [Str]) {
+  if words is [count, "X", ..] { return (count, words[2..]) }
 
   if words is [first, _, ..]
       and first.strip_suffix("X") is some(count)
       and count.bytes.all(b => b.is_digit()) {
-    return Item { quantity: parse_quantity(count), part: join_number(words[1..]) }
+    return (count, words[1..])
   }
 
-  Item { quantity: 1, part: join_number(words) }
+  ("1", words)
+}
+
+// Reads "AB-123", "2 x AB-123" or "2x AB-123".
+pub fn parse_item(text: Str) -> Item {
+  upper = text.upper_ascii()
+  words = upper.words().list()
+  (digits, number) = split_count(words)
+  Item { quantity: parse_quantity(digits), part: join_number(number) }
+}
+
+// Reads the same forms, and "0 x AB-123" too.
+pub fn parse_stock(text: Str) -> Stock {
+  upper = text.upper_ascii()
+  words = upper.words().list()
+  (digits, number) = split_count(words)
+  count = digits.parse_digits(10) else fail ItemProblem.bad_count
+  Stock { count: Count.of(count) else fail ItemProblem.bad_count, part: join_number(number) }
 }
 
 // Reads items with a plus between them. A blank text is an empty bundle.

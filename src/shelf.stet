@@ -1,0 +1,43 @@
+// What's on the shelf, and the list that says so.
+import ./catalog { Mistake }
+import ./jobs
+import ./parts { Count, PartNumber }
+
+pub data Shelf { counts: Map<PartNumber, Count> = Map() }
+
+pub data BadShelf { mistakes: List<Mistake> }
+
+pub fn Shelf.count(self, part: Str) -> Count { @counts.get(part) else 0 }
+
+pub type Reader { shelf: Shelf = Shelf {}, line: Int = 0, mistakes: List<Mistake> = [] }
+
+pub fn Reader.new() -> Reader { Reader {} }
+
+fn Reader.refuse(edit self, message: Str) { @mistakes.push(Mistake { line: @line, message }) }
+
+pub fn Reader.add_line(edit self, bytes: [u8]) {
+  @line += 1
+  whole = jobs.as_seen(bytes.utf8_lossy())
+  text = jobs.without_comment(whole.trim())
+  if text.is_empty() { return }
+
+  // These would pass for part numbers, and a job list given by mistake would then be taken as
+  // stock.
+  for keyword in ["job", "serial"] {
+    if jobs.after_keyword(text, keyword) is not none {
+      return @refuse("a shelf list can't have a {keyword} line")
+    }
+  }
+
+  stock = parts.parse_stock(text) catch e { return @refuse(e.message) }
+  count = @shelf.count(stock.part).checked_add(stock.count)
+    else return @refuse("the lines for {stock.part} add up to more than 2^63 - 1")
+  @shelf.counts[stock.part] = count
+}
+
+// Fails with every mistake in the list.
+pub fn Reader.finish(take self) -> Shelf {
+  if not @mistakes.is_empty() { fail BadShelf { mistakes: @mistakes } }
+
+  @shelf
+}

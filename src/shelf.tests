@@ -1,0 +1,41 @@
+fn shelf_of(lines: [Str]) -> Shelf {
+  var reader = Reader.new()
+  for line in lines { reader.add_line(line) }
+  reader.finish()
+}
+
+fn mistakes_in(lines: [Str]) -> List<Text> {
+  _ = shelf_of(lines) catch e { return e.mistakes.map(it => "{it.line}: {it.message}") }
+  []
+}
+
+test "lines for the same number add up, and a count may be 0" {
+  shelf =
+    shelf_of(["# shed", "a-1", "", "\u{feff}2\u{a0}x A-1  # bin 4", "0 x B", "3x c#1", "JOB-1"])
+  expect shelf.counts.map((part, count) => "{count} x {part}")
+    == ["3 x A-1", "0 x B", "3 x C#1", "1 x JOB-1"]
+}
+
+test "every line that's refused is reported, with its number and its reason" {
+  expect mistakes_in(["A", "", "Job: Ute", "A, B", "\u{200b}serial 5", "-1 x A", "job # Ute"]) == [
+    "3: a shelf list can't have a job line",
+    "4: a part number should be plain ASCII, with no plus, comma or semicolon",
+    "5: a shelf list can't have a serial line",
+    "6: a count should be a whole number from 0 to 2^63 - 1, as in 2 x AB-123",
+    "7: a shelf list can't have a job line",
+  ]
+}
+
+test "a count may reach 2^63 - 1, on one line or several, but not pass it" {
+  most = Int.max_value()
+  expect shelf_of(["{most - 1} x A", "A", "0 x A"]).count("A") == most
+  expect mistakes_in(["{most} x A", "{most} x B", "a", "9223372036854775808 x C"]) == [
+    "3: the lines for A add up to more than 2^63 - 1",
+    "4: a count should be a whole number from 0 to 2^63 - 1, as in 2 x AB-123",
+  ]
+}
+
+test "any bytes can be read as a shelf line" (bytes: List<u8>) {
+  var reader = Reader.new()
+  reader.add_line(concat([each("", "job", "0 x ", "A #"), bytes]))
+}
