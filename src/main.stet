@@ -1,4 +1,4 @@
-// renumber TABLE [JOBS] [--total]
+// renumber TABLE [JOBS] [--total] [--shelf FILE]
 import cli
 import io
 import system
@@ -7,6 +7,7 @@ import ./jobs { Job }
 import ./lines { Splitter }
 import ./planner
 import ./report
+import ./shelf { Shelf }
 import ./totals { Totals }
 
 // Rewrites parts lists from old manuals into numbers that can be ordered today.
@@ -20,12 +21,16 @@ data Options {
   supplier: cli.File,     // the supplier's replacement table
   jobs: cli.FileOrDash?,  // the job list, or else standard input
   total: Bool,            // make one order for all the jobs
+  shelf: cli.File?,       // as --total, less the parts that FILE lists
 }
 
 Options is cli.Cli { supplier as "TABLE", jobs as "JOBS" }
 
+fn Options.has_total(self) -> Bool { @total or @shelf is not none }
+
 type Failure =
   | bad_table(List<catalog.Mistake>)
+  | bad_shelf(List<catalog.Mistake>)
   | read_failed(Text)
   | refused(Text)
   | write_failed(Text)
@@ -37,10 +42,19 @@ fn read_table(file: cli.File) -> Catalog {
   catalog.parse(bytes.utf8_lossy()) catch e { fail Failure.bad_table(e.mistakes) }
 }
 
-fn for_each_line<E>(file: cli.FileOrDash?, handle: fn([u8]) fails E) {
-  var input = io.reader_or_stdin(file?.path()), splitter = Splitter.new()
+fn for_each_line<E>(path: Path?, handle: fn([u8]) fails E) {
+  var input = io.reader_or_stdin(path), splitter = Splitter.new()
   while input.next() is some(bytes) { splitter.add(bytes, handle) }
   handle(splitter.finish())
+}
+
+fn read_shelf(file: cli.File) -> Shelf {
+  var reader = shelf.Reader.new()
+  for_each_line(file.path(), line => reader.add_line(line)) catch e {
+    fail Failure.read_failed("{e}")
+  }
+
+  reader.finish() catch e { fail Failure.bad_shelf(e.mistakes) }
 }
 
 fn write_output(text: Str) {
@@ -55,8 +69,8 @@ fn write_job(supplier: Catalog, job: Job, edit total: Totals?) -> Int {
   plan.flags.size + job.unreadable.size
 }
 
-fn write_total(supplier: Catalog, total: Totals, flagged: Int) {
-  settled = total.settle(supplier) catch e {
+fn write_total(supplier: Catalog, total: Totals, old_shelf: Shelf, flagged: Int) {
+  settled = total.settle(supplier, old_shelf) catch e {
     fail Failure.refused("there's no total, since the jobs need more than 2^63 - 1 of {e.part}")
   }
 
@@ -66,16 +80,17 @@ fn write_total(supplier: Catalog, total: Totals, flagged: Int) {
 // Returns the number of lines that it flagged. A job that was only partly read isn't written.
 fn run(options: Options) -> Int {
   supplier = read_table(options.supplier)
-  var total = if options.total { some(Totals.new()) } else { none }
+  old_shelf = if options.shelf is some(file) { read_shelf(file) } else { Shelf {} }
+  var total = if options.has_total() { some(Totals.new()) } else { none }
   var reader = jobs.Reader.new(), flagged = 0
-  for_each_line(options.jobs, line => {
+  for_each_line(options.jobs?.path(), line => {
     if reader.add_line(line) is some(job) { flagged += write_job(supplier, job, edit total) }
   }) catch io.Error(e) {
     fail Failure.read_failed("{e}")
   }
 
   if reader.finish() is some(job) { flagged += write_job(supplier, job, edit total) }
-  if total is some(all_jobs) { write_total(supplier, all_jobs, flagged) }
+  if total is some(all_jobs) { write_total(supplier, all_jobs, old_shelf, flagged) }
   flagged
 }
 
@@ -83,17 +98,20 @@ fn complain(exit_code: u8, message: Str) -> u8 {
   io.report(exit_code, "renumber: {system.unquoted_line(message)}")
 }
 
+fn list_mistakes(input: Str, mistakes: [catalog.Mistake]) -> u8 {
+  for mistake in mistakes {
+    _ = complain(2, "{input} line {mistake.line}: {mistake.message}")
+  }
+
+  2
+}
+
 fn main() -> u8 {
   options = cli.read<Options>("renumber") catch e { return cli.report(e) }
   flagged = run(options) catch failure {
     return match failure {
-      :bad_table(mistakes) => {
-        for mistake in mistakes {
-          _ = complain(2, "table line {mistake.line}: {mistake.message}")
-        }
-
-        2
-      }
+      :bad_table(mistakes) => list_mistakes("table", mistakes)
+      :bad_shelf(mistakes) => list_mistakes("shelf", mistakes)
       :read_failed(message) | :refused(message) => complain(2, message)
       :write_failed(message) => complain(3, message)
     }

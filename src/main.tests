@@ -1,6 +1,6 @@
 // These tests run the real main on a simulated machine.
 import random { Rng }
-import server/scenarios { CommandResult, becomes_true, run_command, start_command }
+import server/scenarios { CommandResult, becomes_true, run_command, start_command, write_file }
 import ./samples { headings, table_text }
 import ./worlds { World, lines_starting, make_world }
 
@@ -431,5 +431,60 @@ test "there's no total if the job list can't be read" with scenarios {
   with_workshop(() => {
     expect run_command("table.csv x --total")
       == CommandResult { exit_code: 2, stderr: "renumber: \"x\": no such file or folder\n" }
+  })
+}
+
+test "stock counts only toward its own number, and never makes or breaks a kit" with scenarios {
+  input = "job Ute\n2 x SL-40\n5 x CP-41\n20 x BT-8\nZZ-1\n2 x ZZ-2\n"
+  stdout = """
+    JOB    Ute, serial unknown
+    NEED   20 x BT-8  # Bolt M8
+             line 4: 20 x BT-8
+    NEED   1 x CP-41
+             line 3: 5 x CP-41
+    NEED   2 x KIT-44
+             line 2: 2 x SL-40
+             line 3: 5 x CP-41
+             2 x SL-40 + 4 x CP-41 -> 2 x KIT-44  (table line 7)
+    FLAG   line 5: ZZ-1
+             ZZ-1 isn't on sale, and the table has no replacement for it
+    FLAG   line 6: 2 x ZZ-2
+             ZZ-2 isn't on sale, and the table has no replacement for it
+
+    TOTAL  1 job, leaving out 2 flagged lines
+    SHELF  10 x BT-8  (0 left)  # Bolt M8
+    SHELF  1 x CP-41  (3 left)
+    SHELF  1 x KIT-44  (0 left)
+    ORDER  1 pack of BT-8  (10 a pack: 10 needed, 0 left over)  # Bolt M8
+    ORDER  1 x KIT-44
+
+
+    """
+  with_workshop(() => {
+    write_file("shelf.txt", "KIT-44\n2 x SL-40\n4 x CP-41\n10 x BT-8\n")
+    expect run_command("table.csv {each("--total ", "")}--shelf shelf.txt", input: input)
+      == CommandResult { exit_code: 1, stdout, stderr: "renumber: 2 lines flagged\n" }
+  })
+}
+
+test "a bad or missing shelf list writes nothing, and exits with 2" with scenarios {
+  with_workshop(() => {
+    expect run_command("table.csv --shelf shelf.txt", input: "job Ute\nBT-8\n")
+      == CommandResult { exit_code: 2, stderr: "renumber: \"shelf.txt\": no such file or folder\n" }
+
+    write_file("shelf.txt", "6 x BT-8\n\njob Ute\nHA-7\n")
+    expect run_command("table.csv --shelf shelf.txt", input: "job Ute\nBT-8\n") == CommandResult {
+      exit_code: 2,
+      stderr: "renumber: shelf line 3: a shelf list can't have a job line\n",
+    }
+  })
+}
+
+test "a shelf list's lines may end as a job list's do" with scenarios {
+  lines = "2 x BT-8 # bin 4\n\nBT-8".replace("\n", line_ends[each(0..line_ends.size)])
+  with_workshop(() => {
+    write_file("shelf.txt", lines)
+    expect run_command("table.csv --shelf shelf.txt", input: "BT-8\n").stdout
+      .ends_with("TOTAL  1 job\nSHELF  1 x BT-8  (2 left)  # Bolt M8\n\n")
   })
 }

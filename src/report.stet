@@ -6,7 +6,7 @@ import ./jobs { Job, Source, Unreadable }
 import ./ledger { Order }
 import ./parts { Bundle }
 import ./planner { Flag, Plan }
-import ./totals { Settlement }
+import ./totals { Pick, Settlement }
 import ./trails { Tracer, Trail }
 
 const indent = "         "
@@ -110,10 +110,15 @@ pub fn job_text(supplier: Catalog, job: Job, plan: Plan, has_total: Bool = false
   text + "\n"
 }
 
+fn shelf_line(pick: Pick) -> Text {
+  "SHELF  {pick.quantity} x {pick.part}  ({pick.left} left){note_text(pick.listing)}\n"
+}
+
 pub fn total_text(job_count: Int, flagged: Int, settled: Settlement) -> Text {
   var text = "TOTAL  {counted(job_count, "job")}"
   if flagged > 0 { text.add(", leaving out {counted(flagged, "flagged line")}") }
   text.add("\n")
+  for pick in settled.picks.sorted_by(pick => pick.part[..]) { text.add(shelf_line(pick)) }
   for order in settled.orders.sorted_by(order => order.part[..]) { text.add(order_line(order)) }
   text + "\n"
 }

@@ -82,5 +82,5 @@ test "a serial with no separator may be in a series that the table spells with o
   expect text.contains("(its series may be HZJ or {series}, so put a hyphen after it)")
 }
 
-expect total_text(1200, 1000, Settlement { orders: [] })
+expect total_text(1200, 1000, Settlement { picks: [], orders: [] })
   == "TOTAL  1200 jobs, leaving out 1000 flagged lines\n\n"
