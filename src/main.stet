@@ -1,4 +1,4 @@
-// renumber TABLE [JOBS] [--total] [--shelf FILE]
+// renumber TABLE [JOBS] [--total] [--shelf FILE] [--new-shelf FILE]
 import cli
 import io
 import system
@@ -22,11 +22,14 @@ data Options {
   jobs: cli.FileOrDash?,  // the job list, or else standard input
   total: Bool,            // make one order for all the jobs
   shelf: cli.File?,       // as --total, less the parts that FILE lists
+  new_shelf: cli.File?,   // as --total, and write next week's shelf list to FILE, which must be new
 }
 
-Options is cli.Cli { supplier as "TABLE", jobs as "JOBS" }
+Options is cli.Cli {
+  supplier as "TABLE", jobs as "JOBS", shelf as "--shelf FILE", new_shelf as "--new-shelf FILE"
+}
 
-fn Options.has_total(self) -> Bool { @total or @shelf is not none }
+fn Options.has_total(self) -> Bool { @total or @shelf is not none or @new_shelf is not none }
 
 type Failure =
   | bad_table(List<catalog.Mistake>)
@@ -69,18 +72,34 @@ fn write_job(supplier: Catalog, job: Job, edit total: Totals?) -> Int {
   plan.flags.size + job.unreadable.size
 }
 
-fn write_total(supplier: Catalog, total: Totals, old_shelf: Shelf, flagged: Int) {
+// Returns next week's shelf.
+fn write_total(supplier: Catalog, total: Totals, old_shelf: Shelf, flagged: Int) -> Shelf {
   settled = total.settle(supplier, old_shelf) catch e {
     fail Failure.refused("there's no total, since the jobs need more than 2^63 - 1 of {e.part}")
   }
 
   write_output(report.total_text(total.jobs, flagged, settled))
+  settled.new_shelf
+}
+
+fn check_name_is_free(file: cli.File) {
+  // A name that can't be looked up is left for the save to report, which never replaces a file.
+  is_taken = io.exists(file.path()) catch _ { false }
+  if is_taken { fail Failure.refused("{io.error(file.path(), :exists)}") }
+}
+
+fn save_shelf(file: cli.File, new_shelf: Shelf) {
+  io.save_new(file.path(), new_shelf.list_text()) catch e {
+    fail Failure.write_failed("the new shelf list couldn't be saved: {e}")
+  }
 }
 
 // Returns the number of lines that it flagged. A job that was only partly read isn't written.
 fn run(options: Options) -> Int {
   supplier = read_table(options.supplier)
   old_shelf = if options.shelf is some(file) { read_shelf(file) } else { Shelf {} }
+  if options.new_shelf is some(file) { check_name_is_free(file) }
+
   var total = if options.has_total() { some(Totals.new()) } else { none }
   var reader = jobs.Reader.new(), flagged = 0
   for_each_line(options.jobs?.path(), line => {
@@ -90,7 +109,11 @@ fn run(options: Options) -> Int {
   }
 
   if reader.finish() is some(job) { flagged += write_job(supplier, job, edit total) }
-  if total is some(all_jobs) { write_total(supplier, all_jobs, old_shelf, flagged) }
+  if total is some(all_jobs) {
+    new_shelf = write_total(supplier, all_jobs, old_shelf, flagged)
+    if options.new_shelf is some(file) { save_shelf(file, new_shelf) }
+  }
+
   flagged
 }
 

@@ -1,4 +1,5 @@
 import ./samples { catalog_of, job_of }
+import ./shelf { Shelf }
 
 fn text_for(rows: [Str], lines: [Str]) -> Text {
   supplier = catalog_of(rows)
@@ -82,5 +83,5 @@ test "a serial with no separator may be in a series that the table spells with o
   expect text.contains("(its series may be HZJ or {series}, so put a hyphen after it)")
 }
 
-expect total_text(1200, 1000, Settlement { picks: [], orders: [] })
+expect total_text(1200, 1000, Settlement { picks: [], orders: [], new_shelf: Shelf {} })
   == "TOTAL  1200 jobs, leaving out 1000 flagged lines\n\n"

@@ -3,11 +3,27 @@ import ./catalog { Mistake }
 import ./jobs
 import ./parts { Count, PartNumber }
 
-pub data Shelf { counts: Map<PartNumber, Count> = Map() }
+pub data Shelf {
+  counts: Map<PartNumber, Count> = Map(),
+  descriptions: Map<PartNumber, Text> = Map(),
+}
 
 pub data BadShelf { mistakes: List<Mistake> }
 
 pub fn Shelf.count(self, part: Str) -> Count { @counts.get(part) else 0 }
+
+// Even a count of 1 is written, so that a number such as JOB 1 or 2 X 4 reads back as it was.
+pub fn Shelf.list_text(self) -> Text {
+  var text = ""
+  for part in @counts.keys().sorted() {
+    if @count(part) == 0 { continue }
+    text.add("{@count(part)} x {part}")
+    if @descriptions.get(part) is some(description) { text.add("  # {description}") }
+    text.add("\n")
+  }
+
+  text
+}
 
 pub type Reader { shelf: Shelf = Shelf {}, line: Int = 0, mistakes: List<Mistake> = [] }
 
@@ -33,6 +49,11 @@ pub fn Reader.add_line(edit self, bytes: [u8]) {
   count = @shelf.count(stock.part).checked_add(stock.count)
     else return @refuse("the lines for {stock.part} add up to more than 2^63 - 1")
   @shelf.counts[stock.part] = count
+
+  description = whole.trim()[text.size..].trim().trim_prefix("#").trim()
+  if not description.is_empty() and not @shelf.descriptions.has(stock.part) {
+    @shelf.descriptions[stock.part] = description
+  }
 }
 
 // Fails with every mistake in the list.

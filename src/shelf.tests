@@ -35,6 +35,16 @@ test "a count may reach 2^63 - 1, on one line or several, but not pass it" {
   ]
 }
 
+test "a list is written by part number, with each number's first description" {
+  lines: List<Str> = ["B #", "0 x b #bin  #4 ", "B # glovebox", "0 x C # gone", "A#1"]
+  expect shelf_of(lines).list_text() == "1 x A#1\n2 x B  # bin  #4\n"
+}
+
+test "a number that looks like a keyword or a count reads back as it was" {
+  line = each("1 x JOB 1", "1 x SERIAL", "1 x 2 X 4", "1 x 2X 4", "1 x X")
+  expect shelf_of([line]).list_text() == "{line}\n"
+}
+
 test "any bytes can be read as a shelf line" (bytes: List<u8>) {
   var reader = Reader.new()
   reader.add_line(concat([each("", "job", "0 x ", "A #"), bytes]))

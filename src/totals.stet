@@ -12,7 +12,7 @@ pub type Totals { pub readonly jobs: Int = 0, needs: Map<PartNumber, i128> = Map
 // Pieces to take from the shelf. `left` is what stays there before the order arrives.
 pub data Pick { part: PartNumber, quantity: Quantity, left: Count, listing: Listing }
 
-pub data Settlement { picks: List<Pick>, orders: List<Order> }
+pub data Settlement { picks: List<Pick>, orders: List<Order>, new_shelf: Shelf }
 
 pub fn Totals.new() -> Totals { Totals {} }
 
@@ -23,7 +23,7 @@ pub fn Totals.add_job(edit self, orders: [Order]) {
 }
 
 pub fn Totals.settle(self, supplier: Catalog, old_shelf: Shelf) -> Settlement {
-  var picks = List<Pick>(), orders = List<Order>()
+  var picks = List<Pick>(), orders = List<Order>(), new_shelf = old_shelf
   for part, total in @needs {
     whole_need = Int.of(total) else fail TooMany { part }
     listing = supplier.on_sale[part]
@@ -32,9 +32,15 @@ pub fn Totals.settle(self, supplier: Catalog, old_shelf: Shelf) -> Settlement {
     if quantity > 0 { picks.push(Pick { part, quantity, left, listing }) }
 
     need = whole_need - quantity
-    if need == 0 { continue }
-    orders.push(Order { part, need, listing, packing: packs.cover(need, listing.pack_size) })
+    if need == 0 {
+      new_shelf.counts[part] = left
+      continue
+    }
+
+    packing = packs.cover(need, listing.pack_size)
+    orders.push(Order { part, need, listing, packing })
+    new_shelf.counts[part] = packing.leftover
   }
 
-  Settlement { picks, orders }
+  Settlement { picks, orders, new_shelf }
 }
