@@ -1,3 +1,5 @@
+import ./lines { Splitter }
+
 fn shelf_of(lines: [Str]) -> Shelf {
   var reader = Reader.new()
   for line in lines { reader.add_line(line) }
@@ -48,4 +50,21 @@ test "a number that looks like a keyword or a count reads back as it was" {
 test "any bytes can be read as a shelf line" (bytes: List<u8>) {
   var reader = Reader.new()
   reader.add_line(concat([each("", "job", "0 x ", "A #"), bytes]))
+}
+
+fn shelf_in(list: [u8]) -> Shelf {
+  var reader = Reader.new(), splitter = Splitter.new()
+  splitter.add(list, line => reader.add_line(line))
+  reader.add_line(splitter.finish())
+  reader.finish()
+}
+
+test "whatever list is accepted, the one that's written reads back the same" (bytes: List<u8>) {
+  first = shelf_in(concat([each("", "2 x ", "2 x A #"), bytes])) catch _ { return }
+  second = shelf_in(first.list_text())
+  expect second.counts.size == first.counts.count((_, count) => count > 0)
+  for part, count in second.counts {
+    expect count == first.count(part)
+    expect second.descriptions.get(part) == first.descriptions.get(part)
+  }
 }
