@@ -1,5 +1,5 @@
 #!/bin/sh
-# Runs the built program, $PROGRAM, on a large table, many jobs and very long trails.
+# Runs the built program, $PROGRAM, on a large table, many jobs, a large shelf and very long trails.
 set -eu
 headings=part,replaced_by,needs,first_serial,last_serial,pack,unsure,note
 
@@ -23,6 +23,23 @@ expect_count 25000 '^ORDER  1 x K'
 expect_count 25000 '^ORDER  1 pack of BOLT  (10 a pack: 1 needed, 9 left over)'
 expect_count 25000 '^ORDER  1 x C'
 expect_count 100000 '^ORDER'
+
+# The same jobs as one order, with a shelf list of 100,000 lines.
+awk 'BEGIN { for (i = 0; i < 50000; i++) print "2 x K" i " # bin " i "\nA" i }' > shelf.txt
+echo '3 x BOLT' >> shelf.txt
+awk 'BEGIN { for (i = 0; i < 50000; i++) print "job\nserial " 999 + i % 2 "\nA" i "\nD" i }' |
+  "$PROGRAM" wide.csv --shelf shelf.txt --new-shelf next.txt > out
+expect_count 100000 '^NEED'
+expect_count 1 '^TOTAL  50000 jobs$'
+expect_count 25000 '^SHELF  1 x K[0-9]*  (1 left)$'
+expect_count 1 '^ORDER  2500 packs of BOLT  (10 a pack: 24997 needed, 3 left over)$'
+expect_count 1 '^ORDER  25000 x C$'
+expect_count 25002 '^ORDER'
+mv next.txt out
+expect_count 25000 '^1 x K[0-9]*  # bin'
+expect_count 25000 '^2 x K[0-9]*  # bin'
+expect_count 50000 '^1 x A'
+expect_count 1 '^3 x BOLT$'
 
 # One job with 100,000 lines.
 awk 'BEGIN { print "serial 5"; for (i = 0; i < 50000; i++) print "A" i "\nD" i }' |
