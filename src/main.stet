@@ -31,6 +31,12 @@ Options is cli.Cli {
 
 fn Options.has_total(self) -> Bool { @total or @shelf is not none or @new_shelf is not none }
 
+// The only way that it changes a file is by a save that refuses a name that's taken.
+claim never uses files except [files.read, io.save_new]
+
+// Next week's shelf list is saved only after the whole total has been written.
+claim before io.save_new(_, _, _) { write_total returned _ }
+
 type Failure =
   | bad_table(List<catalog.Mistake>)
   | bad_shelf(List<catalog.Mistake>)
@@ -74,6 +80,8 @@ fn write_job(supplier: Catalog, job: Job, edit total: Totals?) -> Int {
 
 // Returns next week's shelf.
 fn write_total(supplier: Catalog, total: Totals, old_shelf: Shelf, flagged: Int) -> Shelf {
+  claim if succeeds { io.write_stdout returned _ }
+
   settled = total.settle(supplier, old_shelf) catch e {
     fail Failure.refused("there's no total, since the jobs need more than 2^63 - 1 of {e.part}")
   }

@@ -10,7 +10,11 @@ pub data Shelf {
 
 pub data BadShelf { mistakes: List<Mistake> }
 
-pub fn Shelf.count(self, part: Str) -> Count { @counts.get(part) else 0 }
+pub fn Shelf.count(self, part: Str) -> Count {
+  claim result == if @counts.has(part) { @counts[part] } else { 0 }
+
+  @counts.get(part) else 0
+}
 
 // Even a count of 1 is written, so that a number such as JOB 1 or 2 X 4 reads back as it was.
 pub fn Shelf.list_text(self) -> Text {
