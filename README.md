@@ -27,7 +27,8 @@ With no job file, it reads standard input, and writes each job as soon as the ne
     renumber: 1 line flagged
 
 It exits with 0 if everything can be ordered, 1 if a line is flagged, 2 for a bad table, file or
-option, and 3 if output was lost. examples/orders.txt shows kits, split parts and a circle too.
+option, and 3 if output was lost or the new shelf list can't be written. examples/orders.txt shows
+kits, split parts and a circle too.
 
 ## The job list
 
@@ -69,6 +70,42 @@ A quoted note may have several lines. But two stray quotes can join rows, so a r
 more of its lines each have as many commas as a row needs, which is seven for eight columns. Every
 comma counts, even in a properly quoted note.
 
+## One order for all the jobs
+With `--total`, each job is worked out alone as usual, but has NEED lines, in pieces, in place of its
+ORDER lines. A TOTAL block then adds them up, and rounds up to packs once. Parts from different jobs
+never make a kit. The other two options also turn on `--total`.
+
+    $ printf '2 x BT-8  # bin 4\n' > tmp/shelf.txt
+    $ printf 'job Ute\n4 x BT-8\njob Truck\n5 x BT-8\n' |
+        tmp/renumber examples/table.csv --shelf tmp/shelf.txt --new-shelf tmp/next.txt
+    JOB    Ute, serial unknown
+    NEED   4 x BT-8  # Bolt M8
+             line 2: 4 x BT-8
+
+    JOB    Truck, serial unknown
+    NEED   5 x BT-8  # Bolt M8
+             line 4: 5 x BT-8
+
+    TOTAL  2 jobs
+    SHELF  2 x BT-8  (0 left)  # Bolt M8
+    ORDER  1 pack of BT-8  (10 a pack: 7 needed, 3 left over)  # Bolt M8
+
+    $ cat tmp/next.txt
+    3 x BT-8  # bin 4
+
+`left` is what stays on the shelf before the order arrives. Flagged lines are left out, and the heading
+says how many. If the job list can't be read to its end, or a part's total passes 2^63 - 1, there's no
+TOTAL block, and it exits with 2.
+
+`--shelf FILE` lists what you have, in pieces, as a job's part lines are written. A quantity may be 0,
+lines for the same number add up, and the table needn't know the number. Stock counts only toward a
+need for that very number: it's never renumbered, made into a kit or taken out of one. A list with an
+unreadable line, a count past 2^63 - 1, or a `job` or `serial` line is refused, with the line of each.
+
+`--new-shelf FILE` writes next week's list, after the whole TOTAL block, flags or not. It has all that
+you didn't use and the packs' leftovers, by part number, with each number's first description. If FILE
+already exists, the run is refused before any output. The list is written whole or not at all.
+
 ## Limits
 - A mistyped job line goes unnoticed as such if it has neither a blank line before it nor a `serial`
   line after it. So does one that's commented out and has no `serial` line after it.
@@ -78,12 +115,17 @@ comma counts, even in a properly quoted note.
 - If neither the table nor the job has separators, FJ4510000 counts as inside "from FJ4050000".
 - Stray quotes can still hide a row that's short of commas, or rows after a quote that opens in the
   headings and closes in another column.
+- A run that's killed as it saves the new shelf list may leave a hidden, unfinished file beside it.
+- On a disk that has neither hard links nor a rename that refuses a taken name, as with some shared
+  folders, a file that another program makes just as the new shelf list is saved could be replaced.
 
 ## What's proved and what's tested
-The proofs start from the table and the job as they were read, and stop at the plan that's printed.
-They don't say that a run finishes. A row "might be for" a vehicle unless its serial rules that out.
-A serial doesn't if its job has a suspect line. Nor does it if its series could be mistaken for
-another, and telling when is only tested, apart from the one case below.
+The proofs start from the table, the job and the shelf as they were read, and stop at the plan or the
+total that's printed. They don't say that a run finishes.
+
+A row "might be for" a vehicle unless its serial rules that out. A serial doesn't if its job has a
+suspect line. Nor does it if its series could be mistaken for another, and telling when is only
+tested, apart from the one case below.
 
 Proved, for the plan that's made from any table and job:
 - Every replacement is one of the table's rows, with its range and its companions intact. None is
@@ -105,6 +147,18 @@ Proved, for the plan that's made from any table and job:
 - A line is filled if its number is on sale and no row that might be for the vehicle replaces it,
   alone or in a kit, unless the job's quantities of it add up to more than 2^63 - 1.
 
+Proved, for the total that's made from any plans and shelf. That each job's plan is added just once is
+only tested.
+- Adding a plan raises each part's total by just what its unflagged lines need.
+- For every part, the old shelf plus what's ordered equals its total plus the new shelf.
+- As much as possible is taken from the shelf, never more than it has, and `left` is the rest.
+- With one pack fewer of any part, the jobs would be short. Each order is in its listed pack size, and
+  states the true need and leftovers.
+- A total is refused just when some part's passes 2^63 - 1.
+
+It's proved that the program changes files only by the library's save that refuses a taken name, and
+only after it has written a total without a failure.
+
 It's also proved that the reader keeps a job's part lines until it hands that job over unchanged, and
 that it starts the next with no serial and no lines. Recognizing a `job` line is only tested.
 
@@ -125,8 +179,15 @@ several, and vehicles from a series that the table doesn't know.
 - That a table with stray quotes in its notes is either refused or has all of its rows.
 - The lines and steps that are printed under each order.
 - That each job in a list gets what it would get alone, and is written when the next one starts.
-- Reading the table and the jobs, and printing.
+- That the three options change no job's needs, trails or flags. Three weeks' totals and shelf lists
+  are compared with a plain model.
+- That the new shelf list reads back as it was meant, and is whole or missing after a kill, a power cut
+  or a failing disk.
+- Reading the table, the jobs and the shelf list, and printing.
 
-Scripts run a table of 250,000 rows with 50,000 jobs, and a trail of 100,000 steps. The table is held
-in memory, with one job at a time. No test measures memory. Kits that are deeply tangled are slow: if
-some twenty share a part, and each gives the parts of all the larger ones, a job takes minutes or more.
+Scripts run a table of 250,000 rows with 50,000 jobs, a shelf list of 100,000 lines, and a trail of
+100,000 steps. The table and the shelf are held in memory, with one job at a time and one total for
+each part. No test measures memory. By hand, a total took 14 MB for 30,000 jobs and for 3,000,000.
+
+Kits that are deeply tangled are slow: if some twenty share a part, and each gives the parts of all
+the larger ones, a job takes minutes or more.
