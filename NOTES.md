@@ -90,3 +90,4 @@ None.
   it's an empty file.
 - Anything that has the new shelf list's name refuses the run, even a folder or a broken link. A file
   that appears there during the run is left alone, and the exit code is 3.
+- If `--shelf` or `--new-shelf` is given twice, only the last counts.
