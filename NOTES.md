@@ -1,7 +1,9 @@
 # Notes
 
 ## Open questions
-None.
+- Should shelf stock be relabelled by a row that has a serial range, or is marked unsure? The ticket's
+  "simply changed" doesn't leave those out, but rules 1, 5 and 7 do: the shelf has no serial, and
+  relabelled stock goes to any job. So for now it isn't, and you may order a part that's in an old bin.
 
 ## Rules that must always hold
 1. I'm never given a replacement that's meant for other serial numbers.
@@ -14,11 +16,12 @@ None.
    time, and memory doesn't grow with the number of jobs.
 7. A job with a suspect line never gets a replacement that depends on a serial.
 8. Whatever its notes hold, a table is either refused or has every row that I wrote.
-9. For every part, the old shelf plus what I order equals what the unflagged lines need plus the new
-   shelf.
+9. Relabelling loses no piece and adds none. For every part, the relabelled shelf plus what I order
+   equals what the unflagged lines need plus the new shelf.
 10. I never take more than the shelf has, or order a pack that I could do without.
 11. `--total`, `--shelf` and `--new-shelf` never change what a job needs or what's flagged, and never
     overwrite a file.
+12. No stock changes its number without a LABEL line that says so.
 
 ## Other rules
 - A replacement that covers the vehicle is followed even if the old part is still on sale. If none
@@ -81,8 +84,14 @@ None.
   shelf list. That's so even if the shelf would have brought the order below it.
 - The TOTAL heading counts every job that's written, even one with no parts, and every FLAG line. Its
   numbers have no commas.
+- Stock follows a simple change only if one of its rows has no serial range, and none is unsure. Ranges
+  that meet, such as up to 99 and from 100, don't add up to every vehicle.
+- Where simple changes end at a number on sale, but stock can't follow them all, it counts under the
+  number before the first that it can't follow. If that one isn't on sale, it keeps its own.
+- Stock whose simple changes go round in a circle, or lead into one, keeps its own number.
+- Stock is relabelled even if its old number is still on sale, or a job's line for it is flagged.
 - Where a number's lines on the shelf list add up to more than 2^63 - 1, each line that doesn't fit is
-  reported.
+  reported, under the number that it counts as.
 - A number's description comes from the first of its shelf lines that has one, even a line for 0. A
   bare # isn't a description. Its spaces and marks are read as a job list's are, and a byte that isn't
   UTF-8 becomes U+FFFD.
