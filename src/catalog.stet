@@ -125,6 +125,9 @@ pub fn Catalog.rows_replacing(self, part: Str) -> [Row] {
   if @by_old_part.get(part) is some(rows) { rows } else { [] }
 }
 
+// The numbers that some row replaces, alone or in a kit.
+pub fn Catalog.old_numbers(self) -> List<PartNumber> { @by_old_part.keys() }
+
 pub fn Catalog.has_part(self, part: Str) -> Bool {
   claim result == is_listed(self, part)
 

@@ -81,6 +81,27 @@ pub fn make_world(edit rng: Rng, most_pieces: Int) -> World {
   }
 }
 
+// Most of its rules give one piece for one, so that simple changes form chains and circles.
+pub fn make_world_of_changes(edit rng: Rng, most_pieces: Int) -> World {
+  var world = make_world(edit rng, most_pieces), rules = List<Rule>()
+  for rule in world.rules {
+    if rng.below(5) == 0 {
+      rules.push(rule)
+      continue
+    }
+
+    change = Rule { ..rule, takes: [rule.takes[0]], gives: [rng.below(part_count - 2)], needs: [] }
+    has_twin = rng.below(3) == 0
+    if has_twin {
+      rules.push(Rule { ..change, first: none, last: none, is_unsure: false })
+    }
+
+    rules.insert(rng.below(rules.size + 1), change)
+  }
+
+  World { ..world, rules }
+}
+
 // Another vehicle's job, for the same table.
 pub fn World.with_new_job(self, edit rng: Rng) -> World {
   series = if @rules.is_empty() { all_series } else { @rules.map(rule => rule.series) }
@@ -104,6 +125,29 @@ pub fn World.may_cover(self, rule: Rule) -> Bool {
   vehicle = @serial else return true
   can_compare = @knows_series(vehicle.series) and (vehicle.series == "") == (rule.series == "")
   @surely_covers(rule) or not can_compare
+}
+
+fn World.single_rules(self, part: Int) -> List<Rule> { @rules.filter(rule => rule.takes == [part]) }
+
+// A plain model of the number that a part's stock counts under, which may be its own.
+pub fn World.shelf_number(self, part: Int) -> Int {
+  var at = part, first_doubt: Int? = none
+  for _ in 0..part_count {
+    rules = @single_rules(at)
+    next = rules.first()?.gives else [at]
+    if next.size > 1
+        or next == [at]
+        or rules.any(rule => rule.gives != next or rule.needs.size > 0) {
+      stop = first_doubt else at
+      return if @pack_sizes[at] is none or @pack_sizes[stop] is none { part } else { stop }
+    }
+
+    is_in_doubt = rules.all(rule => rule.has_range()) or rules.any(rule => rule.is_unsure)
+    if is_in_doubt and first_doubt is none { first_doubt = at }
+    at = next[0]
+  }
+
+  part  // There were as many changes as parts, so they go round in a circle.
 }
 
 fn cell(pieces: [Int], times: Int = 1) -> Text {

@@ -1,0 +1,57 @@
+// Finds the numbers that have simply changed, so that their stock can count under the new ones.
+import ./catalog { Catalog, Row }
+import ./parts { PartNumber }
+
+// For each old number whose stock is relabelled, the number that it counts under.
+pub type NewNumbers = Map<PartNumber, PartNumber>
+
+fn single_rows(supplier: Catalog, part: Str) -> List<Row> {
+  supplier.rows_replacing(part).filter(row => not row.is_kit())
+}
+
+fn gives_just_one(row: Row, part: Str) -> Bool {
+  row.new_parts.size == 1 and row.new_parts.get(part) == 1 and row.companions.is_empty()
+}
+
+// Returns the number that this one has simply changed to, in one step.
+fn simple_change(supplier: Catalog, part: Str) -> PartNumber? {
+  rows = single_rows(supplier, part)
+  next = (try rows.first()).new_parts.key_at(0)
+  if next != part and rows.all(row => gives_just_one(row, next)) { next } else { none }
+}
+
+// Relabelled stock goes to any job, so it only follows a change that's sure for every vehicle.
+fn can_follow(supplier: Catalog, part: Str) -> Bool {
+  rows = single_rows(supplier, part)
+  rows.any(row => row.serials is :every_vehicle) and not rows.any(row => row.is_unsure)
+}
+
+// For each number, those that have simply changed to it in one step.
+fn earlier_numbers(supplier: Catalog) -> Map<PartNumber, List<PartNumber>> {
+  var earlier = Map<PartNumber, List<PartNumber>>()
+  for part in supplier.old_numbers() {
+    if simple_change(supplier, part) is some(next) { earlier.get_or_insert(next, []).push(part) }
+  }
+
+  earlier
+}
+
+// It works back from where the changes end, so it takes each once and never comes to a circle.
+pub fn new_numbers(supplier: Catalog) -> NewNumbers {
+  earlier = earlier_numbers(supplier)
+  var found: NewNumbers = Map()
+  var pending = earlier.keys()
+    .filter(part => supplier.on_sale.has(part) and simple_change(supplier, part) is none)
+  while pending.pop() is some(next) {
+    old_numbers = earlier.get(next) else continue
+    end = found.get(next) else next
+    for part in old_numbers {
+      if can_follow(supplier, part) { found[part] = end }
+      pending.push(part)
+    }
+  }
+
+  // Stock that can't follow every change may stop at a number that isn't on sale.
+  found.retain((_, end) => supplier.on_sale.has(end))
+  found
+}
