@@ -3,11 +3,12 @@ import cli
 import io
 import system
 import ./catalog { Catalog }
+import ./changes
 import ./jobs { Job }
 import ./lines { Splitter }
 import ./planner
 import ./report
-import ./shelf { Shelf }
+import ./shelf { Relabelled, Shelf }
 import ./totals { Totals }
 
 // Rewrites parts lists from old manuals into numbers that can be ordered today.
@@ -57,8 +58,8 @@ fn for_each_line<E>(path: Path?, handle: fn([u8]) fails E) {
   handle(splitter.finish())
 }
 
-fn read_shelf(file: cli.File) -> Shelf {
-  var reader = shelf.Reader.new()
+fn read_shelf(supplier: Catalog, file: cli.File) -> Relabelled {
+  var reader = shelf.Reader.new(changes.new_numbers(supplier))
   for_each_line(file.path(), line => reader.add_line(line)) catch e {
     fail Failure.read_failed("{e}")
   }
@@ -79,14 +80,14 @@ fn write_job(supplier: Catalog, job: Job, edit total: Totals?) -> Int {
 }
 
 // Returns next week's shelf.
-fn write_total(supplier: Catalog, total: Totals, old_shelf: Shelf, flagged: Int) -> Shelf {
+fn write_total(supplier: Catalog, total: Totals, stock: Relabelled, flagged: Int) -> Shelf {
   claim if succeeds { io.write_stdout returned _ }
 
-  settled = total.settle(supplier, old_shelf) catch e {
+  settled = total.settle(supplier, stock.shelf) catch e {
     fail Failure.refused("there's no total, since the jobs need more than 2^63 - 1 of {e.part}")
   }
 
-  write_output(report.total_text(total.jobs, flagged, settled))
+  write_output(report.total_text(total.jobs, flagged, stock.labels, settled))
   settled.new_shelf
 }
 
@@ -105,7 +106,7 @@ fn save_shelf(file: cli.File, new_shelf: Shelf) {
 // Returns the number of lines that it flagged. A job that was only partly read isn't written.
 fn run(options: Options) -> Int {
   supplier = read_table(options.supplier)
-  old_shelf = if options.shelf is some(file) { read_shelf(file) } else { Shelf {} }
+  stock = if options.shelf is some(file) { read_shelf(supplier, file) } else { Relabelled {} }
   if options.new_shelf is some(file) { check_name_is_free(file) }
 
   var total = if options.has_total() { some(Totals.new()) } else { none }
@@ -118,7 +119,7 @@ fn run(options: Options) -> Int {
 
   if reader.finish() is some(job) { flagged += write_job(supplier, job, edit total) }
   if total is some(all_jobs) {
-    new_shelf = write_total(supplier, all_jobs, old_shelf, flagged)
+    new_shelf = write_total(supplier, all_jobs, stock, flagged)
     if options.new_shelf is some(file) { save_shelf(file, new_shelf) }
   }
 

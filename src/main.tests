@@ -5,7 +5,7 @@ import server/scenarios {
   set_disk_fault, start_command, write_file,
 }
 import ./samples { headings, table_text }
-import ./worlds { World, lines_starting, make_world, part_count, part_named }
+import ./worlds { World, lines_starting, make_world, make_world_of_changes, part_count, part_named }
 
 const early_job = "job Early\nserial 99\nA\n"
 const early_order = "JOB    Early, serial 99\nORDER  1 x A\n         line 3: A\n\n"
@@ -437,7 +437,8 @@ test "there's no total if the job list can't be read" with scenarios {
   })
 }
 
-test "stock counts only toward its own number, and never makes or breaks a kit" with scenarios {
+test "stock that keeps its number counts only toward it, and never makes or breaks a kit"
+    with scenarios {
   input = "job Ute\n2 x SL-40\n5 x CP-41\n20 x BT-8\nZZ-1\n2 x ZZ-2\n"
   stdout = """
     JOB    Ute, serial unknown
@@ -610,7 +611,19 @@ fn as_need(line: Str) -> Text {
   }
 }
 
-// A plain model of the lines below a total's heading. It meets each need a piece at a time, and
+// A plain model of a total's LABEL lines. `stock` ends as the relabelled shelf.
+fn model_labels(world: World, edit stock: List<Int>) -> Text {
+  var lines = ""
+  for part, count in replace(edit stock, List.filled(part_count, 0)) {
+    number = world.shelf_number(part)
+    stock[number] += count
+    if number != part and count > 0 { lines.add("LABEL  {count} x P{part} as P{number}\n") }
+  }
+
+  lines
+}
+
+// A plain model of the lines below a total's labels. It meets each need a piece at a time, and
 // buys a pack only when there's no piece left. `stock` ends as next week's shelf.
 fn model_total(world: World, need_lines: [Text], edit stock: List<Int>) -> Text {
   var shelf_lines = "", order_lines = ""
@@ -658,7 +671,12 @@ fn model_total(world: World, need_lines: [Text], edit stock: List<Int>) -> Text 
 test "week after week, the jobs are as they were and the total matches a plain model" (seed: u64)
     with scenarios {
   var rng = random.new(seed)
-  world = make_world(edit rng, 3)
+  world = if each(false, true) {
+    make_world_of_changes(edit rng, 3)
+  } else {
+    make_world(edit rng, 3)
+  }
+
   rows = world.table_rows()
   text = table_text(rows.map(row => row[..]))
 
@@ -679,8 +697,9 @@ test "week after week, the jobs are as they were and the total matches a plain m
       written = plain.stdout.lines().map(line => "{as_need(line)}\n").join("")
       flagged = lines_starting(written, "FLAG").size
       left_out = if flagged == 0 { "" } else { ", leaving out {flagged.with_noun("flagged line")}" }
+      labels = model_labels(world, edit stock)
       total = model_total(world, lines_starting(written, "NEED"), edit stock)
-      stdout = "{written}TOTAL  {list.size.with_noun("job")}{left_out}\n{total}\n"
+      stdout = "{written}TOTAL  {list.size.with_noun("job")}{left_out}\n{labels}{total}\n"
       expect run_command("table.csv --shelf week{week} --new-shelf week{week + 1}", input: input)
         == CommandResult { ..plain, stdout }
 

@@ -4,8 +4,9 @@ import printf
 import ./catalog { Catalog, Listing, Row }
 import ./jobs { Job, Source, Unreadable }
 import ./ledger { Order }
-import ./parts { Bundle }
+import ./parts { Bundle, PartNumber }
 import ./planner { Flag, Plan }
+import ./shelf { Label }
 import ./totals { Pick, Settlement }
 import ./trails { Tracer, Trail }
 
@@ -110,14 +111,24 @@ pub fn job_text(supplier: Catalog, job: Job, plan: Plan, has_total: Bool = false
   text + "\n"
 }
 
+fn label_line(old_number: Str, label: Label) -> Text {
+  "LABEL  {label.count} x {old_number} as {label.new_number}\n"
+}
+
 fn shelf_line(pick: Pick) -> Text {
   "SHELF  {pick.quantity} x {pick.part}  ({pick.left} left){note_text(pick.listing)}\n"
 }
 
-pub fn total_text(job_count: Int, flagged: Int, settled: Settlement) -> Text {
+pub fn total_text(
+  job_count: Int,
+  flagged: Int,
+  labels: Map<PartNumber, Label>,
+  settled: Settlement,
+) -> Text {
   var text = "TOTAL  {counted(job_count, "job")}"
   if flagged > 0 { text.add(", leaving out {counted(flagged, "flagged line")}") }
   text.add("\n")
+  for part in labels.keys().sorted() { text.add(label_line(part, labels[part])) }
   for pick in settled.picks.sorted_by(pick => pick.part[..]) { text.add(shelf_line(pick)) }
   for order in settled.orders.sorted_by(order => order.part[..]) { text.add(order_line(order)) }
   text + "\n"

@@ -83,5 +83,5 @@ test "a serial with no separator may be in a series that the table spells with o
   expect text.contains("(its series may be HZJ or {series}, so put a hyphen after it)")
 }
 
-expect total_text(1200, 1000, Settlement { picks: [], orders: [], new_shelf: Shelf {} })
+expect total_text(1200, 1000, Map(), Settlement { picks: [], orders: [], new_shelf: Shelf {} })
   == "TOTAL  1200 jobs, leaving out 1000 flagged lines\n\n"

@@ -1,12 +1,19 @@
 // What's on the shelf, and the list that says so.
 import ./catalog { Mistake }
+import ./changes { NewNumbers }
 import ./jobs
-import ./parts { Count, PartNumber }
+import ./parts { Count, PartNumber, Stock }
 
 pub data Shelf {
   counts: Map<PartNumber, Count> = Map(),
   descriptions: Map<PartNumber, Text> = Map(),
 }
+
+// The pieces of an old number that count as `new_number`.
+pub data Label { new_number: PartNumber, count: Count }
+
+// A shelf list as it was read, with its stock under the new numbers. The labels are by old number.
+pub data Relabelled { shelf: Shelf = Shelf {}, labels: Map<PartNumber, Label> = Map() }
 
 pub data BadShelf { mistakes: List<Mistake> }
 
@@ -29,11 +36,31 @@ pub fn Shelf.list_text(self) -> Text {
   text
 }
 
-pub type Reader { shelf: Shelf = Shelf {}, line: Int = 0, mistakes: List<Mistake> = [] }
+pub type Reader {
+  new_numbers: NewNumbers,
+  shelf: Shelf = Shelf {},
+  labels: Map<PartNumber, Label> = Map(),
+  line: Int = 0,
+  mistakes: List<Mistake> = [],
+}
 
-pub fn Reader.new() -> Reader { Reader {} }
+pub fn Reader.new(take new_numbers: NewNumbers) -> Reader { Reader { new_numbers } }
 
 fn Reader.refuse(edit self, message: Str) { @mistakes.push(Mistake { line: @line, message }) }
+
+fn Reader.add_stock(edit self, stock: Stock, description: Str) {
+  part = @new_numbers.get(stock.part) else stock.part
+  count = @shelf.count(part).checked_add(stock.count)
+    else return @refuse("the lines for {part} add up to more than 2^63 - 1")
+  @shelf.counts[part] = count
+  if part != stock.part and stock.count > 0 {
+    @labels.get_or_insert(stock.part, Label { new_number: part, count: 0 }).count += stock.count
+  }
+
+  if not description.is_empty() and not @shelf.descriptions.has(part) {
+    @shelf.descriptions[part] = description
+  }
+}
 
 pub fn Reader.add_line(edit self, bytes: [u8]) {
   @line += 1
@@ -50,19 +77,13 @@ pub fn Reader.add_line(edit self, bytes: [u8]) {
   }
 
   stock = parts.parse_stock(text) catch e { return @refuse(e.message) }
-  count = @shelf.count(stock.part).checked_add(stock.count)
-    else return @refuse("the lines for {stock.part} add up to more than 2^63 - 1")
-  @shelf.counts[stock.part] = count
-
   description = whole.trim()[text.size..].trim().trim_prefix("#").trim()
-  if not description.is_empty() and not @shelf.descriptions.has(stock.part) {
-    @shelf.descriptions[stock.part] = description
-  }
+  @add_stock(stock, description)
 }
 
 // Fails with every mistake in the list.
-pub fn Reader.finish(take self) -> Shelf {
+pub fn Reader.finish(take self) -> Relabelled {
   if not @mistakes.is_empty() { fail BadShelf { mistakes: @mistakes } }
 
-  @shelf
+  Relabelled { shelf: @shelf, labels: @labels }
 }

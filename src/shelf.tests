@@ -1,10 +1,12 @@
 import ./lines { Splitter }
 
-fn shelf_of(lines: [Str]) -> Shelf {
-  var reader = Reader.new()
+fn relabel(lines: [Str]) -> Relabelled {
+  var reader = Reader.new(Map.of_pairs([("OLD", "NEW"), ("OLDER", "NEW")]))
   for line in lines { reader.add_line(line) }
   reader.finish()
 }
+
+fn shelf_of(lines: [Str]) -> Shelf { relabel(lines).shelf }
 
 fn mistakes_in(lines: [Str]) -> List<Text> {
   _ = shelf_of(lines) catch e { return e.mistakes.map(it => "{it.line}: {it.message}") }
@@ -42,21 +44,40 @@ test "a list is written by part number, with each number's first description" {
   expect shelf_of(lines).list_text() == "1 x A#1\n2 x B  # bin  #4\n"
 }
 
+test "an old number's lines count as its new one's, and its label has them all" {
+  stock = relabel(["2 x OLD", "NEW", "0 x OLDER", "A", "3 x old", "0 x OLD"])
+  expect stock.shelf.list_text() == "1 x A\n6 x NEW\n"
+  expect stock.labels == Map.of_pairs([("OLD", Label { new_number: "NEW", count: 5 })])
+}
+
+test "the first description counts, whichever number its line has" {
+  first = each("OLD", "0 x OLD", "NEW")
+  expect shelf_of(["OLDER", "{first} # bin 4", "NEW # glovebox", "OLDER # shed"]).descriptions
+    == Map.of_pairs([("NEW", "bin 4")])
+}
+
+test "old and new numbers share the limit of 2^63 - 1" {
+  most = Int.max_value()
+  expect shelf_of(["{most - 1} x OLD", "OLDER"]).count("NEW") == most
+  expect mistakes_in(["{most} x OLD", "0 x OLDER", each("OLD", "OLDER", "NEW")])
+    == ["3: the lines for NEW add up to more than 2^63 - 1"]
+}
+
 test "a number that looks like a keyword or a count reads back as it was" {
   line = each("1 x JOB 1", "1 x SERIAL", "1 x 2 X 4", "1 x 2X 4", "1 x X")
   expect shelf_of([line]).list_text() == "{line}\n"
 }
 
 test "any bytes can be read as a shelf line" (bytes: List<u8>) {
-  var reader = Reader.new()
+  var reader = Reader.new(Map())
   reader.add_line(concat([each("", "job", "0 x ", "A #"), bytes]))
 }
 
 fn shelf_in(list: [u8]) -> Shelf {
-  var reader = Reader.new(), splitter = Splitter.new()
+  var reader = Reader.new(Map()), splitter = Splitter.new()
   splitter.add(list, line => reader.add_line(line))
   reader.add_line(splitter.finish())
-  reader.finish()
+  reader.finish().shelf
 }
 
 test "whatever list is accepted, the one that's written reads back the same" (bytes: List<u8>) {
