@@ -35,6 +35,7 @@ expect_count 25000 '^SHELF  1 x K[0-9]*  (1 left)$'
 expect_count 1 '^ORDER  2500 packs of BOLT  (10 a pack: 24997 needed, 3 left over)$'
 expect_count 1 '^ORDER  25000 x C$'
 expect_count 25002 '^ORDER'
+expect_count 0 '^LABEL'
 mv next.txt out
 expect_count 25000 '^1 x K[0-9]*  # bin'
 expect_count 25000 '^2 x K[0-9]*  # bin'
@@ -65,9 +66,20 @@ echo P0 | "$PROGRAM" chain.csv > out
 expect_count 1 '^ORDER  1 x P100000$'
 expect_count 100000 ' -> '
 
+# Every number on the chain is on the shelf.
+awk 'BEGIN { for (i = 0; i <= 100000; i++) print "P" i }' > shelf.txt
+echo P100000 | "$PROGRAM" chain.csv --shelf shelf.txt > out
+expect_count 100000 '^LABEL  1 x P[0-9]* as P100000$'
+expect_count 1 '^SHELF  1 x P100000  (100000 left)$'
+
 echo 'P100000,P0,,,,,,' >> chain.csv
 code=0
 echo P0 | "$PROGRAM" chain.csv > out 2> err || code=$?
 test "$code" = 1
 expect_count 0 '^ORDER'
 expect_count 1 'round in a circle'
+
+"$PROGRAM" chain.csv --shelf shelf.txt --new-shelf next.txt < /dev/null > out
+expect_count 0 '^LABEL'
+mv next.txt out
+expect_count 100001 '^1 x P'
