@@ -59,6 +59,10 @@ fn for_each_line<E>(path: Path?, handle: fn([u8]) fails E) {
 }
 
 fn read_shelf(supplier: Catalog, file: cli.File) -> Relabelled {
+  claim if succeeds {
+    every part, label in result.labels { changes.may_count_as(supplier, part, label.new_number) }
+  }
+
   var reader = shelf.Reader.new(changes.new_numbers(supplier))
   for_each_line(file.path(), line => reader.add_line(line)) catch e {
     fail Failure.read_failed("{e}")
@@ -106,7 +110,7 @@ fn save_shelf(file: cli.File, new_shelf: Shelf) {
 // Returns the number of lines that it flagged. A job that was only partly read isn't written.
 fn run(options: Options) -> Int {
   supplier = read_table(options.supplier)
-  stock = if options.shelf is some(file) { read_shelf(supplier, file) } else { Relabelled {} }
+  stock = if options.shelf is some(file) { read_shelf(supplier, file) } else { Relabelled.empty() }
   if options.new_shelf is some(file) { check_name_is_free(file) }
 
   var total = if options.has_total() { some(Totals.new()) } else { none }

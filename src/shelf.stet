@@ -2,6 +2,7 @@
 import ./catalog { Mistake }
 import ./changes { NewNumbers }
 import ./jobs
+import ./ledger { TooMany }
 import ./parts { Count, PartNumber, Stock }
 
 pub data Shelf {
@@ -13,7 +14,41 @@ pub data Shelf {
 pub data Label { new_number: PartNumber, count: Count }
 
 // A shelf list as it was read, with its stock under the new numbers. The labels are by old number.
-pub data Relabelled { shelf: Shelf = Shelf {}, labels: Map<PartNumber, Label> = Map() }
+pub type Relabelled {
+  // The lines that were accepted, under the numbers that they were written with.
+  pub readonly lines: ProofOnly<List<Stock>> = proof_only([]),
+
+  pub readonly new_numbers: NewNumbers,
+  pub readonly shelf: Shelf = Shelf {},
+  pub readonly labels: Map<PartNumber, Label> = Map(),
+}
+  // No piece is lost or added, and none changes its number unless a label says so.
+  claim every part: PartNumber {
+    @shelf.count(part) + labelled_from(@labels, part)
+      == listed(@lines, part) + labelled_as(@labels, part)
+  }
+
+  // A label has its old number's whole count, and there's none for a count of 0.
+  claim every part: PartNumber {
+    labelled_from(@labels, part)
+      == if (@new_numbers.get(part) else part) == part { 0 } else { listed(@lines, part) }
+  }
+
+  claim every part, label in @labels {
+    label.count > 0 and @new_numbers.get(part) == label.new_number
+  }
+
+spec fn listed(lines: [Stock], part: Str) -> Int {
+  lines.sum(stock => if stock.part == part { Int(stock.count) } else { 0 })
+}
+
+spec fn labelled_from(labels: Map<PartNumber, Label>, part: Str) -> Int {
+  if labels.has(part) { labels[part].count } else { 0 }
+}
+
+spec fn labelled_as(labels: Map<PartNumber, Label>, part: Str) -> Int {
+  labels.values().sum(label => if label.new_number == part { Int(label.count) } else { 0 })
+}
 
 pub data BadShelf { mistakes: List<Mistake> }
 
@@ -36,22 +71,18 @@ pub fn Shelf.list_text(self) -> Text {
   text
 }
 
-pub type Reader {
-  new_numbers: NewNumbers,
-  shelf: Shelf = Shelf {},
-  labels: Map<PartNumber, Label> = Map(),
-  line: Int = 0,
-  mistakes: List<Mistake> = [],
-}
+pub fn Relabelled.empty() -> Relabelled { Relabelled { new_numbers: Map() } }
 
-pub fn Reader.new(take new_numbers: NewNumbers) -> Reader { Reader { new_numbers } }
+fn Relabelled.add(edit self, stock: Stock, description: Str) {
+  claim @lines == if succeeds { old @lines + [stock] } else { old @lines }
+  claim fails
+    == ((old self).shelf.count(@new_numbers.get(stock.part) else stock.part) + stock.count
+      > Int.max_value())
+  claim identical(@new_numbers, old @new_numbers)
 
-fn Reader.refuse(edit self, message: Str) { @mistakes.push(Mistake { line: @line, message }) }
-
-fn Reader.add_stock(edit self, stock: Stock, description: Str) {
   part = @new_numbers.get(stock.part) else stock.part
-  count = @shelf.count(part).checked_add(stock.count)
-    else return @refuse("the lines for {part} add up to more than 2^63 - 1")
+  count = @shelf.count(part).checked_add(stock.count) else fail TooMany { part }
+  @lines = proof_only(@lines + [stock])
   @shelf.counts[part] = count
   if part != stock.part and stock.count > 0 {
     @labels.get_or_insert(stock.part, Label { new_number: part, count: 0 }).count += stock.count
@@ -61,6 +92,14 @@ fn Reader.add_stock(edit self, stock: Stock, description: Str) {
     @shelf.descriptions[part] = description
   }
 }
+
+pub type Reader { stock: Relabelled, line: Int = 0, mistakes: List<Mistake> = [] }
+
+pub fn Reader.new(take new_numbers: NewNumbers) -> Reader {
+  Reader { stock: Relabelled { new_numbers } }
+}
+
+fn Reader.refuse(edit self, message: Str) { @mistakes.push(Mistake { line: @line, message }) }
 
 pub fn Reader.add_line(edit self, bytes: [u8]) {
   @line += 1
@@ -78,12 +117,14 @@ pub fn Reader.add_line(edit self, bytes: [u8]) {
 
   stock = parts.parse_stock(text) catch e { return @refuse(e.message) }
   description = whole.trim()[text.size..].trim().trim_prefix("#").trim()
-  @add_stock(stock, description)
+  @stock.add(stock, description) catch e {
+    @refuse("the lines for {e.part} add up to more than 2^63 - 1")
+  }
 }
 
 // Fails with every mistake in the list.
 pub fn Reader.finish(take self) -> Relabelled {
   if not @mistakes.is_empty() { fail BadShelf { mistakes: @mistakes } }
 
-  Relabelled { shelf: @shelf, labels: @labels }
+  @stock
 }
