@@ -54,8 +54,6 @@ pub spec fn may_count_as(supplier: Catalog, part: Str, end: Str) -> Bool {
 
 proof fn stops_at_once(supplier: Catalog, part: PartNumber) {
   claim goes_on(supplier, part) or stops_at(supplier, part, part)
-
-  prove leads_to(supplier, part, part, 0)
 }
 
 proof fn one_change_earlier(
