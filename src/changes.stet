@@ -8,6 +8,9 @@ import ./serials { is_within }
 // For each old number whose stock is relabelled, the number that it counts under.
 pub type NewNumbers = Map<PartNumber, PartNumber>
 
+fn holds_just_one(bundle: Bundle, part: Str) -> Bool { bundle.size == 1 and bundle.get(part) == 1 }
+
+// `is_kit` would add up a whole row for each of its parts, which is slow for a large kit.
 fn single_rows(supplier: Catalog, part: Str) -> List<Row> {
   claim every row in result {
     includes(supplier.rows, row) and is_just_one(row.old_parts, part)
@@ -17,11 +20,11 @@ fn single_rows(supplier: Catalog, part: Str) -> List<Row> {
     if is_just_one(row.old_parts, part) { includes(result, row) }
   }
 
-  supplier.rows_replacing(part).filter(row => not row.is_kit())
+  supplier.rows_replacing(part).filter(row => holds_just_one(row.old_parts, part))
 }
 
 fn gives_just_one(row: Row, part: Str) -> Bool {
-  row.new_parts.size == 1 and row.new_parts.get(part) == 1 and row.companions.is_empty()
+  holds_just_one(row.new_parts, part) and row.companions.is_empty()
 }
 
 // Returns the number that this one has simply changed to, in one step.

@@ -57,6 +57,16 @@ expect_count 50000 'may be a mistyped job line'
 expect_count 100000 '^FLAG'
 expect_count 1 '^ORDER'
 
+# A kit of 200,000 parts doesn't slow the search for new numbers.
+awk -v headings=$headings 'BEGIN {
+  print headings; print "KIT,,,,,1,,"
+  for (i = 1; i < 200000; i++) printf "A%d + ", i
+  print "A0,KIT,,,,,,"
+}' > kit.csv
+echo KIT | "$PROGRAM" kit.csv --shelf shelf.txt > out
+expect_count 0 '^LABEL'
+expect_count 1 '^ORDER  1 x KIT$'
+
 # A chain of 100,000 replacements, and then the same chain closed into a circle.
 awk -v headings=$headings 'BEGIN {
   print headings; print "P100000,,,,,1,,"
