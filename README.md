@@ -98,13 +98,29 @@ says how many. If the job list can't be read to its end, or a part's total passe
 TOTAL block, and it exits with 2.
 
 `--shelf FILE` lists what you have, in pieces, as a job's part lines are written. A quantity may be 0,
-lines for the same number add up, and the table needn't know the number. Stock counts only toward a
-need for that very number: it's never renumbered, made into a kit or taken out of one. A list with an
-unreadable line, a count past 2^63 - 1, or a `job` or `serial` line is refused, with the line of each.
+lines for the same number add up, and the table needn't know the number. Stock is never flagged, split,
+made into a kit or taken out of one. A list with an unreadable line, a count past 2^63 - 1, or a `job`
+or `serial` line is refused, with the line of each.
 
 `--new-shelf FILE` writes next week's list, after the whole TOTAL block, flags or not. It has all that
 you didn't use and the packs' leftovers, by part number, with each number's first description. If FILE
 already exists, the run is refused before any output. The list is written whole or not at all.
+
+### Stock with an old number
+A number has *simply changed* if some row replaces a single piece of it, and all such rows give just one
+piece of the same other number, with no companions. Kits don't count either way. `--shelf` follows
+simple changes as far as they go. If they end at a number that's on sale, the old number's lines count
+as lines for that one, on the new shelf list too. Any other stock keeps its own number.
+
+    TOTAL  1 job
+    LABEL  6 x BT-7 as BT-9
+    SHELF  4 x BT-9  (2 left)  # Bolt M8
+
+Each old number that's counted this way gets a LABEL line with its whole count, unless that's 0, whether
+or not a job needs it. LABEL lines are in order of old number, and don't change the exit code.
+
+Any job may be given the stock, so it never follows a change that's marked unsure, or whose rows all have
+serial ranges. NOTES.md says where it then stops.
 
 ## Limits
 - A mistyped job line goes unnoticed as such if it has neither a blank line before it nor a `serial`
@@ -120,8 +136,8 @@ already exists, the run is refused before any output. The list is written whole 
   folders, a file that another program makes just as the new shelf list is saved could be replaced.
 
 ## What's proved and what's tested
-The proofs start from the table, the job and the shelf as they were read, and stop at the plan or the
-total that's printed. They don't say that a run finishes.
+The proofs start from the table, the job and the shelf's lines as they were read, and stop at the plan,
+the labels or the total that's printed. They don't say that a run finishes.
 
 A row "might be for" a vehicle unless its serial rules that out. A serial doesn't if its job has a
 suspect line. Nor does it if its series could be mistaken for another, and telling when is only
@@ -147,10 +163,18 @@ Proved, for the plan that's made from any table and job:
 - A line is filled if its number is on sale and no row that might be for the vehicle replaces it,
   alone or in a kit, unless the job's quantities of it add up to more than 2^63 - 1.
 
-Proved, for the total that's made from any plans and shelf. That each job's plan is added just once is
+Proved, for the labels that are made from any table and shelf lines. That each line is added just once is
 only tested.
+- Relabelling loses no piece and adds none. Each number has what its own lines list, less what's
+  labelled as another number, plus what's labelled as it. So no stock changes number without a label.
+- A label has its old number's whole count, which is never 0.
+- A label's new number is on sale. It's reached by simple changes that each have a row with no serial
+  range and none that's unsure, and it has no such change of its own.
+
+Proved, for the total that's made from any plans and relabelled shelf. That each job's plan is added just
+once is only tested.
 - Adding a plan raises each part's total by just what its unflagged lines need.
-- For every part, the old shelf plus what's ordered equals its total plus the new shelf.
+- For every part, the relabelled shelf plus what's ordered equals its total plus the new shelf.
 - As much as possible is taken from the shelf, never more than it has, and `left` is the rest.
 - With one pack fewer of any part, the jobs would be short. Each order is in its listed pack size, and
   states the true need and leftovers.
@@ -181,13 +205,18 @@ several, and vehicles from a series that the table doesn't know.
 - That each job in a list gets what it would get alone, and is written when the next one starts.
 - That the three options change no job's needs, trails or flags. Three weeks' totals and shelf lists
   are compared with a plain model.
+- That all the stock that should be relabelled is, and that none is if its changes lead on, by a row
+  that it can't follow, to a circle or a number that isn't on sale. Both are compared with a plain model.
+- That a job gets the same order for a relabelled number as for its new one, unless it's flagged, in
+  tables without kits.
 - That the new shelf list reads back as it was meant, and is whole or missing after a kill, a power cut
   or a failing disk.
 - Reading the table, the jobs and the shelf list, and printing.
 
 Scripts run a table of 250,000 rows with 50,000 jobs, a shelf list of 100,000 lines, and a trail of
-100,000 steps. The table and the shelf are held in memory, with one job at a time and one total for
-each part. No test measures memory. By hand, a total took 14 MB for 30,000 jobs and for 3,000,000.
+100,000 steps with each of its numbers on the shelf. The table and the shelf are held in memory, with one
+job at a time and one total for each part. No test measures memory. By hand, a total took 14 MB for
+30,000 jobs and for 3,000,000.
 
 Kits that are deeply tangled are slow: if some twenty share a part, and each gives the parts of all
 the larger ones, a job takes minutes or more.
