@@ -136,26 +136,28 @@ serial ranges. NOTES.md says where it then stops.
   folders, a file that another program makes just as the new shelf list is saved could be replaced.
 
 ## What's proved and what's tested
-The proofs start from the table, the job and the shelf's lines as they were read, and stop at the plan,
-the labels or the total that's printed. They don't say that a run finishes.
+The proofs cover three calculations: a job's orders and flags, the labels, and the total. What's around
+them is only tested: reading the files, passing on each shelf line and each job just once, and writing
+the results. So a misread serial or a missed `job` line can still get you a wrong part, as Limits says.
+The proofs don't say that a run finishes.
 
-A row "might be for" a vehicle unless its serial rules that out. A serial doesn't if its job has a
-suspect line. Nor does it if its series could be mistaken for another, and telling when is only
-tested, apart from the one case below.
+Below, a row "might be for" a vehicle unless the job's serial rules it out. A serial rules out no row if
+it counts as unknown, or if its job has a suspect line. Nor does it rule out a row whose series could be
+its own, written another way. Spotting such a series is only tested.
 
-Proved, for the plan that's made from any table and job:
+Proved, for any table and job:
 - Every replacement is one of the table's rows, with its range and its companions intact. None is
   used outside its serial range, or if it's marked unsure.
 - A job with a suspect line gets no replacement that has a serial range. Noticing the blank line
   before it is only tested.
-- A serial that was read as having no separator counts as unknown if it begins with a longer series
-  that the table has, of any length.
+- A serial with no separator, such as HJ4712345, counts as unknown if the table has a longer series
+  that it begins with, such as HJ47. If the table spells that series HJ 47 or HJ-47, this is only tested.
 - Less their leftovers, the orders are exactly what the unflagged lines ask for, minus what each
   replacement takes, plus its new parts and all of its companions.
 - Every order is for a part that's on sale, in its listed pack size, with less than a pack left over.
   It states the true need, and no part has two orders.
-- No ordered number is replaced on its own by a row that might be for the vehicle. Nor do the orders,
-  less their leftovers, hold all the old parts of such a kit.
+- If a row might be for the vehicle, you're never told to order the number that it replaces. If it's a
+  kit, the orders, less their leftovers, never hold a full set of its old parts.
 - A replacement is used only if every row for the same old parts that might be for the vehicle surely
   is, isn't marked unsure, and gives the same parts and companions.
 - The replacements behind the orders never go round in a circle, even by way of kits or companions.
@@ -163,30 +165,29 @@ Proved, for the plan that's made from any table and job:
 - A line is filled if its number is on sale and no row that might be for the vehicle replaces it,
   alone or in a kit, unless the job's quantities of it add up to more than 2^63 - 1.
 
-Proved, for the labels that are made from any table and shelf lines. That each line is added just once is
-only tested.
+Proved, for the labels from any table and shelf:
 - Relabelling loses no piece and adds none. Each number has what its own lines list, less what's
   labelled as another number, plus what's labelled as it. So no stock changes number without a label.
 - A label has its old number's whole count, which is never 0.
-- A label's new number is on sale. It's reached by simple changes that each have a row with no serial
-  range and none that's unsure, and it has no such change of its own.
+- A label's new number is on sale, and is reached only by simple changes that are sure and hold for
+  every serial. It has no further change of that kind.
 
-Proved, for the total that's made from any plans and relabelled shelf. That each job's plan is added just
-once is only tested.
-- Adding a plan raises each part's total by just what its unflagged lines need.
+Proved, for the total of any jobs and relabelled shelf:
+- Adding a job raises each part's total by just what its unflagged lines need.
 - For every part, the relabelled shelf plus what's ordered equals its total plus the new shelf.
 - As much as possible is taken from the shelf, never more than it has, and `left` is the rest.
 - With one pack fewer of any part, the jobs would be short. Each order is in its listed pack size, and
   states the true need and leftovers.
-- A total is refused just when some part's passes 2^63 - 1.
+- A total is refused as too large if some part's passes 2^63 - 1, and not otherwise.
 
-It's proved that the program changes files only by the library's save that refuses a taken name, and
-only after it has written a total without a failure.
+Also proved:
+- The program changes no file except by saving a new one, after the total has been written. That save
+  refuses a name that's taken, though Limits has an exception for some disks.
+- Once a part line has been read as a number and a quantity, it stays in its job. The next job starts
+  with no serial and no lines. That no line is skipped, that an unreadable one is flagged, and that a
+  `job` line is recognized are only tested.
 
-It's also proved that the reader keeps a job's part lines until it hands that job over unchanged, and
-that it starts the next with no serial and no lines. Recognizing a `job` line is only tested.
-
-Checked at run time: each doubt is traced back to some line, and the program stops if none is.
+Checked on every run: if a job's trails are in doubt, some line is flagged, or else the program stops.
 
 Only tested, by examples and on made-up tables and jobs. Those have plain serials, one series or
 several, and vehicles from a series that the table doesn't know.
