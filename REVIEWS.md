@@ -1,5 +1,65 @@
 # Reviews
 
+## 2027-01-08, second review, of 6e9b132
+**Two bugs found.** The first orders a wrong part with exit code 0, and the second is small.
+
+### Bugs
+1. **A hyphen left out of the table's range gives one model another's part.** The last row here is meant
+   for an HZJ105, up to number 49999:
+
+       part,replaced_by,needs,first_serial,last_serial,pack,unsure,note
+       FP-1,FP-2,,HZJ-100,,,,
+       OF-1,OF-2,,HZJ105-100,,,,
+       W-2,,,,,1,,
+       W-1,W-2,,,HZJ10549999,,,
+
+   The job is `job Ute`, `serial HZJ-500` and `W-1`.
+   - **Right answer:** W-1 is flagged, as it is if the row says HZJ105-49999, or the table is refused.
+     Rule 1 in NOTES.md rules out a replacement that's meant for other serials. README.md says that a
+     serial with no separator "changes no order except by flagging it", and its limit is only for when
+     "neither the table nor the job has separators". This job has one, and so do the table's rows for both
+     series. As a job's serial, the same HZJ10549999 is rightly noticed: "its series may be HZJ or HZJ105".
+   - **What it did:** `ORDER  1 x W-2`, with no flag and exit code 0. The trail gives the range as
+     "serials up to HZJ-10549999", with a hyphen that the table doesn't have.
+2. **Some zero-width marks aren't ignored, so a job line that looks right is missed.** The table has
+   `W -> EARLY` up to FJ40-49999 and `W -> LATE` from FJ40-50000, with both and B on sale. The job list is:
+
+       printf 'job Ute\nserial FJ40-100\nB\n\342\200\252job Truck\nW\n'
+
+   That's U+202A before `job Truck`, an invisible left-to-right mark that comes with some pasted text.
+   - **Right answer:** two jobs, with the truck's W flagged for want of a serial, as with U+200E in the
+     same place. NOTES.md says that in a job list "byte-order and zero-width marks are ignored".
+   - **What it did:** one job, with EARLY ordered by the ute's serial. It does flag the job line, as a bad
+     part number, and exits with 1. U+2066, U+061C, U+180E and a soft hyphen do the same. With U+202A and
+     U+202C around it, a good part number is flagged in a job, and gets a shelf list refused.
+
+### What I tried
+All of it was on the built program.
+- 20,000 made-up tables with eight jobs each. No order or flag changed when I doubled the table, split
+  a line into single pieces, renamed the parts, reversed a cell's parts, or took out other serials' rows.
+  Shuffling the rows changed the answer for 31 tables. The four smallest, which I read, had kits that wait
+  for one another, as NOTES.md allows.
+- Serials written in different ways in the table and the job. Repeated, blank and extra headings, and
+  cells with line breaks, slashes or stray spaces. Invisible marks, tabs and joined files.
+- Input from slow pipes, output appended to the job list, a closed standard input, and file names that
+  are empty, long, not UTF-8, like options or reached through a linked folder.
+- 5,000 series or 5,000 ranges of one part with 20,000 jobs, 2,000 lines that flag one another in turn,
+  300,000 flags, and a line of 20 MB. Each took under 3 s. With no serial, a job took 0.3 s on those ranges.
+
+### For the owner to decide
+These are besides the first review's, and each gave exit code 0.
+
+1. **A slip in the `part` column hides its row.** With C and D on sale, a row for `C / D`, or for C and D
+   on two lines of one cell, is taken to be for one other number, so the replaced C and D are ordered.
+   The kit `2xC + D` is missed in the same way. Should such cells be refused?
+2. **Files joined by `cat` lose a line if the first has no last line end** and ends in a description.
+   `B # boltjob Truck` gives a truck with no serial line the ute's parts, and in a shelf list
+   `4 x B # bin 16 x LATE` loses the six. Should the program take several files?
+3. **A separator in the wrong place turns off the check for a longer series.** With bug 1's table and FP-2
+   on sale, `serial HZJ 10512345` gets the HZJ's FP-2, though HZJ10512345 is flagged. Should it be flagged too?
+4. **A kit can be missed,** as NOTES.md says. With `B -> Y`, `A -> X`, `A + Y -> K` and `B + 2 x X -> K2`,
+   a job for A and B gets X and Y. With the first two rows swapped, it gets K. Should that be flagged?
+
 ## 2027-01-08, of b639d23
 **No bug found.** The cases under "For the owner" can hurt, but each follows README.md or NOTES.md.
 
