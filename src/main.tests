@@ -333,6 +333,22 @@ test "a serial with no hyphen may be in a series that's three digits longer" wit
   check_run(table_text(rows), input, CommandResult { exit_code: 1, stdout, stderr })
 }
 
+test "a range that has lost its hyphen doesn't get an HZJ an HZJ105's part" with scenarios {
+  (text, line, series) = each(
+    (
+      table_text([
+        "FP-1,FP-2,,HZJ-100", "OF-1,OF-2,,HZJ105-100", "W-2,,,,,1", "W-1,W-2,,,HZJ10549999",
+      ]),
+      5,
+      "HZJ105",
+    ),
+    (table_text(["W-1,W-2,,,hzj10549999", "W-2,,,,,1", "FP-1,FP-2,,HZJ-100"]), 2, "HZJ"),
+  )
+  stderr = "renumber: table line {line}: HZJ10549999 needs a separator before its number, "
+    + "since the table has one after {series}\n"
+  check_run(text, "job Ute\nserial HZJ-500\nW-1\n", CommandResult { exit_code: 2, stderr })
+}
+
 fn with_workshop(scene: fn()) {
   text = table_text([
     "WP-100,WP-200,HA-7 + 4 x BT-8,,FJ40-49999",
