@@ -22,6 +22,8 @@
 11. `--total`, `--shelf` and `--new-shelf` never change what a job needs or what's flagged, and never
     overwrite a file.
 12. No stock changes its number without a LABEL line that says so.
+13. If my table writes a series both with a separator after it and without, it's refused, whatever
+    the order of its rows.
 
 ## Other rules
 - A replacement that covers the vehicle is followed even if the old part is still on sale. If none

@@ -66,6 +66,11 @@ replaces parts or puts one on sale.
 A serial range includes both ends, and an empty end is open. Only a part with a `pack` row can be
 ordered. A table with a mistake in it is refused, with the line of each. NOTES.md has the finer rules.
 
+If any range has a separator (a hyphen, a space or a slash) after a series, a first_serial or last_serial
+that just adds digits to that series, with no separator before its number, is a mistake. Case, and
+separators within the series, don't matter. So either HZJ-100 or HZJ105-100 refuses the row with
+HZJ10549999, but A-100 doesn't refuse AB49999.
+
 A quoted note may have several lines. But two stray quotes can join rows, so a row is refused if two or
 more of its lines each have as many commas as a row needs, which is seven for eight columns. Every
 comma counts, even in a properly quoted note.

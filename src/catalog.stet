@@ -1,6 +1,7 @@
 // The supplier's table: which numbers are on sale, and what replaces the old ones.
 import csv
 import ./parts { Bundle, PartNumber, Quantity }
+import ./separators
 import ./serials { Range, Serial, is_outside, is_within }
 
 // A row that replaces parts. It's a kit if it takes more than one piece.
@@ -309,7 +310,7 @@ fn Catalog.add_row(edit self, row: csv.Reader) {
 // Fails with every mistake that it finds. A table is never used in part, since a row that was left
 // out could be the one that stops a wrong order.
 pub fn parse(text: Str) -> Catalog {
-  var catalog = Catalog {}, mistakes = List<Mistake>()
+  var catalog = Catalog {}, mistakes = List<Mistake>(), survey = separators.Survey.new()
   {
     var row = csv.named_reader(text, ',')
     if hides_rows(row.names) { fail BadTable { mistakes: [stray_quote(row)] } }
@@ -321,12 +322,17 @@ pub fn parse(text: Str) -> Catalog {
     }
 
     while row.next() {
+      for column in ["first_serial", "last_serial"] { survey.add(row.line, cell(row, column)) }
       catalog.add_row(row) catch e { mistakes.push(e) }
     }
   } catch csv.ParseError(e) {
     mistakes.push(Mistake { line: e.line, message: "{e.kind.message()}" })
   }
 
+  // Each row is reported once, in the table's order.
+  mistakes += survey.mistakes()
+  mistakes.sort_by(found => found.line)
+  mistakes.dedup_by(found => found.line)
   if not mistakes.is_empty() { fail BadTable { mistakes } }
 
   catalog

@@ -193,8 +193,17 @@ test "a garbled serial in the table may flag a line, but never changes what it g
     spellings = garbled(world.rules[at].series, rng.below(6))
     var rows = world.table_rows()
     cells = rows[at].split(',').map(cell => "{cell}")
-    rows[at] = "{cells[..3].join(",")},{spellings[rng.below(spellings.size)]},,,{cells[6]}"
+    written = spellings[rng.below(spellings.size)]
+    rows[at] = "{cells[..3].join(",")},{written},,,{cells[6]}"
     world.check_what_is_ordered(rows, world.job_lines()) catch e {
+      others = (world.rules[..at] + world.rules[at + 1..]).filter(rule => rule.has_range())
+      if others.any(rule => written.strip_prefix(rule.series)?.to_u64() is not none) {
+        expect e.mistakes is [mistake]
+          and mistake.line == at + 2
+          and mistake.message.starts_with("{written} needs a separator")
+        continue
+      }
+
       // FJ4-0-2 is in the series FJ4-0, which is refused as a second spelling of FJ40.
       expect rows[at].contains(",FJ4-0-2,") and world.knows_series("FJ40")
       expect e.mistakes.all(mistake => mistake.message.starts_with("an earlier row spells"))

@@ -147,9 +147,15 @@ test "a kit is used before a row that would bring a second of its parts" {
 }
 
 test "a row isn't skipped because its serial was written so as to look like another series" {
-  first = each("FJ40041200", "FJ40-4O000", "FJ40-40000-49999", "from FJ40-40000", "FJ40-41-200")
+  first = each("FJ40-4O000", "FJ40-40000-49999", "from FJ40-40000", "FJ40-41-200")
   expect outcome(["A,B,,{first}", "C,D,,FJ40-1"], "A B D", ["serial FJ40-45000", "A", "C"])
     == "1 D; A: needs_serial at A"
+}
+
+test "a row whose serial has no separator is flagged, or refused if another row has one" {
+  job: List<Str> = ["serial FJ40-45000", "A", "C"]
+  expect outcome(["A,B,,FJ40041200", "C,D"], "A B D", job) == "1 D; A: needs_serial at A"
+  expect outcome(["A,B,,FJ40041200", "C,D,,FJ40-1"], "A B D", job) fails catalog.BadTable { .. }
 }
 
 test "a serial that runs its series into its number isn't put in a shorter series" {
