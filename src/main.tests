@@ -349,6 +349,39 @@ test "a range that has lost its hyphen doesn't get an HZJ an HZJ105's part" with
   check_run(text, "job Ute\nserial HZJ-500\nW-1\n", CommandResult { exit_code: 2, stderr })
 }
 
+test "two parts with no plus between them don't get replaced parts ordered" with scenarios {
+  (cell, reason) = each(
+    ("C / D", "each word of a part number needs a letter or a digit, and only a plus joins parts"),
+    ("\"C\nD\"", "a line break has to be beside a plus, or at either end of the cell"),
+  )
+  text = table_text(["C,,,,,1", "D,,,,,1", "K,,,,,1", "{cell},K"])
+  stderr = "renumber: table line 5: part: {reason}\n"
+  check_run(text, "job Ute\nC\nD\n", CommandResult { exit_code: 2, stderr })
+}
+
+test "a slash in a word, a line break by a plus and a longer series aren't slips" with scenarios {
+  text = table_text([
+    "FP-1,FP-2,,A-100",
+    "W-1,HOSE 5/8,,,AB49999",
+    "HOSE 5/8,,,,,1",
+    "K,,,,,1",
+    "\"C +\n2 x D\",K",
+  ])
+  stdout = """
+    JOB    Pump, serial AB500
+    ORDER  1 x HOSE 5/8
+             line 3: W-1
+             1 x W-1 -> 1 x HOSE 5/8  (table line 3, serials up to AB-49999)
+    ORDER  1 x K
+             line 4: C
+             line 5: 2 x D
+             1 x C + 2 x D -> 1 x K  (table line 6)
+
+
+    """
+  check_run(text, "job Pump\nserial AB500\nW-1\nC\n2 x D\n", CommandResult { stdout })
+}
+
 fn with_workshop(scene: fn()) {
   text = table_text([
     "WP-100,WP-200,HA-7 + 4 x BT-8,,FJ40-49999",
