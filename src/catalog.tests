@@ -158,6 +158,59 @@ test "any number that the table takes is the same part in a job" (seed: u64) {
   }
 }
 
+fn one_of(edit rng: Rng, choices: [Str]) -> Text { choices[rng.below(choices.size)] }
+
+// What may stand between two parts in place of a plus: a line break, or any marks between spaces.
+fn any_slip(edit rng: Rng) -> Text {
+  if rng.below(2) == 0 {
+    return one_of(edit rng, ["\n", "\r\n", "\r", "\u{c}", " \n\n\t"])
+  }
+
+  marks = "!\"#$%&'()*,-./:;<=>?@[\\]^_`\{|}~"
+  word = List.filled_by(1 + rng.below(2), _ => "{Char(marks[rng.below(marks.size)])}").join("")
+  one_of(edit rng, [" {word} ", "\t{word}  ", " + {word} ", " {word} + ", " + {word} + "])
+}
+
+test "a cell has just the parts that were meant, or is refused for a slip between them" (
+  seed: u64,
+) {
+  var rng = random.new(seed)
+  gaps: List<Str> = ["", " ", "\n", "\r\n", "\u{c}", " \n\n\t"]
+  for _ in 0..20 {
+    var cell = one_of(edit rng, gaps), meant: Bundle = Map(), has_slip = false
+    for index in 0..1 + rng.below(3) {
+      if index > 0 and rng.below(3) == 0 {
+        cell.add(any_slip(edit rng))
+        has_slip = true
+      } else if index > 0 {
+        cell.add("{one_of(edit rng, gaps)}+{one_of(edit rng, gaps)}")
+      }
+
+      part = one_of(edit rng, ["C{index}", "HOSE {index}/8", "0 986 {index}", "-{index} (L)"])
+      quantity = 1 + rng.below(2)
+      meant[part] = quantity
+      cell.add(if quantity == 1 { part } else { "{quantity} x {part}" })
+    }
+
+    column = rng.below(3)
+    var cells: List<Text> = ["OLD", "NEW", ""]
+    cells[column] = "\"{cell.replace("\"", "\"\"")}{one_of(edit rng, gaps)}\""
+    text = "{headings}\n{cells.join(",")},,,,,\n"
+    if has_slip {
+      expect mistakes_in(text) is [found] and found.starts_with("2: {columns[column]}: ")
+    } else {
+      supplier = parse(text)
+      row = supplier.rows_replacing(supplier.old_numbers()[0])[0]
+      expect [row.old_parts, row.new_parts, row.companions][column] == meant
+    }
+  }
+}
+
+test "a slip is also refused in a row with a pack, or between a quantity and its number" {
+  expect refused_lines([each("C / D,,,,,1", "\"C\nD\",,,,,1", "A,\"2 x\nB\"", "A,B,\"2\nx C\"")])
+    == [2]
+}
+
 const lost_row = "a quote here isn't closed until a later row, which would be lost"
 
 test "ditto marks don't hide the row between them" {

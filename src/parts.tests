@@ -25,3 +25,7 @@ test "a bundle lists each part once" {
   expect parse_bundle("A + a") fails :repeated
   expect parse_bundle("A +") fails :no_number
 }
+
+test "only the table refuses a word with no letter or digit" {
+  expect parse_item("c / d").part == "C / D" and parse_stock("c / d").part == "C / D"
+}
