@@ -69,6 +69,7 @@
 - Part numbers are ASCII, with no plus, comma or semicolon. Case and repeated spaces don't matter in
   them, but hyphens and leading zeros do. In a serial, leading zeros don't matter.
 - No word of a part number begins with #, and a table that has such a number is refused.
+- In a table's `part`, `replaced_by` and `needs`, a form feed counts as a line break.
 - A serial that may have a space between its thousands, such as FJ40-41 200, isn't read.
 - Nor is one that ends in a letter, such as 24100001A. A VIN isn't decoded: all the digits after its
   last letter are taken as its number.

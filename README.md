@@ -66,6 +66,10 @@ replaces parts or puts one on sale.
 A serial range includes both ends, and an empty end is open. Only a part with a `pack` row can be
 ordered. A table with a mistake in it is refused, with the line of each. NOTES.md has the finer rules.
 
+Only a plus joins parts. In `part`, `replaced_by` and `needs`, a number that has a word with no letter or
+digit, such as `C / D`, is a mistake. So is a line break, unless, spaces aside, it's beside a plus or at
+either end of the cell.
+
 If any range has a separator (a hyphen, a space or a slash) after a series, a first_serial or last_serial
 that just adds digits to that series, with no separator before its number, is a mistake. Case, and
 separators within the series, don't matter. So either HZJ-100 or HZJ105-100 refuses the row with

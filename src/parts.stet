@@ -20,6 +20,8 @@ pub table ItemProblem | message: Str {
   description         | "no word of a part number can begin with #, which starts a description"
   no_number           | "a part number is missing"
   repeated            | "a part is named twice, where one quantity would do"
+  stray_mark          | "each word of a part number needs a letter or a digit, and only a plus joins parts"
+  line_break          | "a line break has to be beside a plus, or at either end of the cell"
 }
 
 pub fn parse_quantity(text: Str) -> Quantity {
@@ -69,12 +71,22 @@ pub fn parse_stock(text: Str) -> Stock {
   Stock { count: Count.of(count) else fail ItemProblem.bad_count, part: join_number(number) }
 }
 
-// Reads items with a plus between them. A blank text is an empty bundle.
+// These would pass for spaces. No number can have any of the other line ends.
+const line_breaks = ascii_set("\r\n\u{c}")
+
+fn has_letter_or_digit(word: Str) -> Bool { word.bytes.any(b => b.is_letter() or b.is_digit()) }
+
+// Reads a table's cell, which has items with a plus between them. A blank one is an empty bundle.
 pub fn parse_bundle(text: Str) -> Bundle {
   var bundle: Bundle = Map()
   if text.is_blank() { return bundle }
   for piece in text.split('+') {
     item = parse_item(piece)
+
+    // Two parts that were read as one number would hide their row from every job.
+    if not item.part.words().all(has_letter_or_digit) { fail ItemProblem.stray_mark }
+    if piece.trim().find_in(line_breaks) is not none { fail ItemProblem.line_break }
+
     if bundle.has(item.part) { fail ItemProblem.repeated }
     bundle[item.part] = item.quantity
   }
