@@ -359,6 +359,12 @@ test "two parts with no plus between them don't get replaced parts ordered" with
   check_run(text, "job Ute\nC\nD\n", CommandResult { exit_code: 2, stderr })
 }
 
+test "a cell with only a no-break space doesn't lose a part, or crash the run" with scenarios {
+  (row, column) = each(("A,\u{a0}", "replaced_by"), ("\u{a0},B", "part"))
+  stderr = "renumber: table line 2: {column}: a part number is missing\n"
+  check_run(table_text([row]), "job Ute\nA\n", CommandResult { exit_code: 2, stderr })
+}
+
 test "a slash in a word, a line break by a plus and a longer series aren't slips" with scenarios {
   text = table_text([
     "FP-1,FP-2,,A-100",
