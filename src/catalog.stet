@@ -13,7 +13,7 @@ pub data Replacement {
   serials: Range,
   is_unsure: Bool,
   note: Text,
-} where not old_parts.is_empty()
+} where not old_parts.is_empty(), not new_parts.is_empty()
 
 pub type Row = Frozen<Replacement>
 
