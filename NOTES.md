@@ -70,6 +70,8 @@
   them, but hyphens and leading zeros do. In a serial, leading zeros don't matter.
 - No word of a part number begins with #, and a table that has such a number is refused.
 - In a table's `part`, `replaced_by` and `needs`, a form feed counts as a line break.
+- A `part` or `replaced_by` cell that only looks empty, as with a no-break space, gets its row refused,
+  unless the whole row is blank.
 - A serial that may have a space between its thousands, such as FJ40-41 200, isn't read.
 - Nor is one that ends in a letter, such as 24100001A. A VIN isn't decoded: all the digits after its
   last letter are taken as its number.

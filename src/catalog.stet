@@ -175,6 +175,18 @@ fn bundle_in(row: csv.Reader, column: Str) -> Bundle {
   parts.parse_bundle(cell(row, column)) catch e { fail mistake(row, "{column}: {e.message}") }
 }
 
+// A cell that has only a no-break space isn't empty, but names no part.
+fn required_bundle_in(row: csv.Reader, column: Str) -> Bundle {
+  claim if succeeds { not result.is_empty() }
+
+  bundle = bundle_in(row, column)
+  if bundle.is_empty() {
+    fail mistake(row, "{column}: {parts.ItemProblem.no_number.message}")
+  }
+
+  bundle
+}
+
 fn read_replacement(row: csv.Reader) -> Replacement {
   if not cell(row, "pack").is_empty() {
     fail mistake(row, "a row has either replaced_by or pack, so give the pack size its own row")
@@ -186,8 +198,8 @@ fn read_replacement(row: csv.Reader) -> Replacement {
 
   Replacement {
     line: row.line,
-    old_parts: bundle_in(row, "part"),
-    new_parts: bundle_in(row, "replaced_by"),
+    old_parts: required_bundle_in(row, "part"),
+    new_parts: required_bundle_in(row, "replaced_by"),
     companions: bundle_in(row, "needs"),
     serials: range,
     is_unsure: read_unsure(row),
