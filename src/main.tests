@@ -548,6 +548,43 @@ test "a shelf list's lines may end as a job list's do" with scenarios {
   })
 }
 
+fn check_lists(shelf_list: Str, input: Str, expected: CommandResult) {
+  text = table_text([
+    "W,EARLY,,,FJ40-49999", "W,LATE,,FJ40-50000", "EARLY,,,,,1", "LATE,,,,,1", "B,,,,,1",
+  ])
+  files: List<(Str, [u8])> = [("table.csv", text), ("shelf.txt", shelf_list)]
+  scenarios.run(main, autostart: false, files: files, () => {
+    expect run_command("table.csv --shelf shelf.txt", input: input) == expected
+  })
+}
+
+test "a page break after a description doesn't hide a job, a part or stock" with scenarios {
+  stdout = """
+    JOB    Ute, serial FJ40-100
+    NEED   1 x B
+             line 3: B # bolt
+
+    JOB    Truck, serial unknown
+    NEED   2 x LATE
+             line 6: 2 x LATE
+    FLAG   line 5: W # pump
+             W is replaced for some serials, and this job's is missing or written another way:
+               1 x W -> 1 x EARLY  (table line 2, serials up to FJ40-49999)
+               1 x W -> 1 x LATE  (table line 3, serials from FJ40-50000)
+
+    TOTAL  2 jobs, leaving out 1 flagged line
+    SHELF  1 x B  (3 left)
+    SHELF  2 x LATE  (4 left)
+
+
+    """
+  check_lists(
+    "4 x B # bin 1\u{c}6 x LATE\n",
+    "job Ute\nserial FJ40-100\nB # bolt\u{c}job Truck\nW # pump\u{c}2 x LATE\n",
+    CommandResult { exit_code: 1, stdout, stderr: "renumber: 1 line flagged\n" },
+  )
+}
+
 test "next week's shelf has what wasn't used and the leftovers, and is never overwritten"
     with scenarios {
   input = "job Ute\nserial FJ40-41200\nWP-100\n\njob Truck\nWP-100\n3 x BT-8\n"
