@@ -156,6 +156,7 @@ const line_ends: List<Text> = [
   "\r",
   "\r\r\n",
   "\u{b}",
+  "\u{c}",
   "\u{85}",
   "\u{2028}",
   "\u{2029}",

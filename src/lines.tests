@@ -1,0 +1,25 @@
+fn split(text: Str) -> List<Text> {
+  var splitter = Splitter.new(), found = List<Text>()
+  splitter.add(text, line => found.push(line.utf8_lossy()))
+  found.push(splitter.finish().utf8_lossy())
+  found
+}
+
+// Unicode's tab and its space separators, which only move along a line.
+fn is_gap(letter: Char) -> Bool {
+  letter is '\t' | ' ' | '\u{a0}' | '\u{1680}' | '\u{2000}'..='\u{200a}' | '\u{202f}' | '\u{205f}'
+    | '\u{3000}'
+}
+
+test "all white space ends a line unless it's a gap within one, and nothing else does" {
+  for code in 0..=0xffff {
+    letter = Char.of(u32(code)) else continue
+    expected: List<Text> = if letter.is_space() and not is_gap(letter) {
+      ["#", "B"]
+    } else {
+      ["#{letter}B"]
+    }
+
+    expect split("#{letter}B") == expected
+  }
+}
