@@ -63,7 +63,8 @@
 - A `serial` line anywhere but first in its job is flagged, and that job's serial is then unknown,
   since a `job` line may have been lost. Lines before the first `job` line are a job with no name.
 - A job has no suspect line if its serial is missing, unreadable, misplaced or treated as unknown.
-- A job list's lines may end with LF, CR LF, a CR alone or a word processor's soft line break.
+- A job or shelf list's lines may end with LF, CR LF, a CR alone, a word processor's soft line break or
+  a form feed. So a form feed straight after a line end makes a blank line, which has its own number.
 - In a job list, any kind of space is a space, and byte-order and zero-width marks are ignored.
 - A part line that can't be read is flagged, and the rest of its job goes ahead.
 - Part numbers are ASCII, with no plus, comma or semicolon. Case and repeated spaces don't matter in

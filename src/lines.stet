@@ -1,8 +1,8 @@
 // Splits a job list into lines as it arrives. A line end that was missed would hide the parts after
 // it in a job's name or a description, and io only knows of LF and CR LF.
 
-// Besides the CR, which needs more care. Word processors write the last four.
-const line_ends: List<Text> = ["\n", "\u{b}", "\u{85}", "\u{2028}", "\u{2029}"]
+// Besides the CR, which needs more care. Word processors write the last five.
+const line_ends: List<Text> = ["\n", "\u{b}", "\u{c}", "\u{85}", "\u{2028}", "\u{2029}"]
 
 pub type Splitter {
   line: List<u8> = [],
