@@ -586,6 +586,29 @@ test "a page break after a description doesn't hide a job, a part or stock" with
   )
 }
 
+test "an invisible mark doesn't hide a job line, flag a part or refuse a shelf list"
+    with scenarios {
+  stdout = """
+    JOB    Ute, serial FJ40-100
+    NEED   1 x B
+             line 3: B
+
+    JOB    Truck, serial FJ40-60000
+    NEED   1 x LATE
+             line 6: W
+             1 x W -> 1 x LATE  (table line 3, serials from FJ40-50000)
+
+    TOTAL  2 jobs
+    SHELF  1 x B  (1 left)
+    ORDER  1 x LATE
+
+
+    """
+  input = "job Ute\nserial FJ40-100\n\u{202a}B\u{202c}\n"
+    + "\u{202a}job Truck\n\u{2066}serial FJ40-60000\u{2069}\n\u{61c}W\u{180e}\n"
+  check_lists("2 x \u{202a}B\u{202c}\u{fe0f}\n", input, CommandResult { stdout })
+}
+
 test "next week's shelf has what wasn't used and the leftovers, and is never overwritten"
     with scenarios {
   input = "job Ute\nserial FJ40-41200\nWP-100\n\njob Truck\nWP-100\n3 x BT-8\n"
