@@ -23,3 +23,21 @@ test "all white space ends a line unless it's a gap within one, and nothing else
     expect split("#{letter}B") == expected
   }
 }
+
+test "CRs before an LF are one line end, and any others are one each" {
+  expect split("A\r\r\nB\r\n\nC") == ["A", "B", "", "C"]
+  expect split("A\r\r\rB\r\u{c}C\r\rD") == ["A", "", "", "B", "", "C", "", "D"]
+}
+
+test "an invisible mark among line ends adds no line and takes none away" {
+  mark = "\u{200e}"
+  pieces: List<Text> = ["\r", "\n", "\u{c}", "A", mark]
+  var texts: List<Text> = [""]
+  for _ in 0..6 {
+    texts = texts.flat_map(text => pieces.map(piece => text + piece))
+  }
+
+  for text in texts {
+    expect split(text).map(line => line.replace(mark, "")) == split(text.replace(mark, ""))
+  }
+}

@@ -609,6 +609,46 @@ test "an invisible mark doesn't hide a job line, flag a part or refuse a shelf l
   check_lists("2 x \u{202a}B\u{202c}\u{fe0f}\n", input, CommandResult { stdout })
 }
 
+fn any_list(edit rng: Rng, kinds: [Str]) -> Text {
+  List
+    .filled_by(rng.below(12), _ => {
+      kinds[rng.below(kinds.size)] + line_ends[rng.below(line_ends.size)]
+    })
+    .join("")
+}
+
+fn any_marks(edit rng: Rng) -> Text {
+  var marks = ""
+  while rng.below(3) == 0 {
+    (first, last) = samples.invisible_marks[rng.below(samples.invisible_marks.size)]
+    marks.push_char(Char(u32(first + rng.below(last - first + 1))))
+  }
+
+  marks
+}
+
+fn with_marks(edit rng: Rng, text: Str) -> Text {
+  var marked = any_marks(edit rng)
+  for letter in text.chars { marked.add("{letter}{any_marks(edit rng)}") }
+  marked
+}
+
+test "invisible marks anywhere in either list never change an answer" (seed: u64) with scenarios {
+  var rng = random.new(seed)
+  input = any_list(edit rng, [
+    "job Ute", "job\nserial FJ40-7", "WP-100", "2 x BT-8 # bolt", "ZZ", "# due", "",
+  ])
+  shelf_list = any_list(edit rng, ["3 x BT-8 # bin 4", "HA-7", "0 x ZZ", "# shed", ""])
+  with_workshop(() => {
+    write_file("shelf.txt", shelf_list)
+    plain = run_command("table.csv --shelf shelf.txt --new-shelf plain.txt", input: input)
+    write_file("shelf.txt", with_marks(edit rng, shelf_list))
+    marked = with_marks(edit rng, input)
+    expect run_command("table.csv --shelf shelf.txt --new-shelf marked.txt", input: marked) == plain
+    expect plain.exit_code <= 1 and read_file("marked.txt") == read_file("plain.txt")
+  })
+}
+
 test "next week's shelf has what wasn't used and the leftovers, and is never overwritten"
     with scenarios {
   input = "job Ute\nserial FJ40-41200\nWP-100\n\njob Truck\nWP-100\n3 x BT-8\n"

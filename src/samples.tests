@@ -24,3 +24,16 @@ pub fn job_of(lines: [Str]) -> Job {
   [job] = jobs_in(lines) else panic("the lines hold one job")
   job
 }
+
+// The first and last code point of each run of marks that both lists ignore.
+pub const invisible_marks: List<(Int, Int)> = [
+  (0x34f, 0x34f),
+  (0x61c, 0x61c),
+  (0x180b, 0x180f),
+  (0x200b, 0x200f),
+  (0x202a, 0x202e),
+  (0x2060, 0x206f),
+  (0xfe00, 0xfe0f),
+  (0xfeff, 0xfeff),
+  (0xe0000, 0xe0fff),
+]
