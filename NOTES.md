@@ -24,6 +24,8 @@
 12. No stock changes its number without a LABEL line that says so.
 13. If my table writes a series both with a separator after it and without, it's refused, whatever
     the order of its rows.
+14. In a job or shelf list, the invisible marks that are listed below never change an answer, and a
+    page break never hides a line.
 
 ## Other rules
 - A replacement that covers the vehicle is followed even if the old part is still on sale. If none
@@ -65,7 +67,10 @@
 - A job has no suspect line if its serial is missing, unreadable, misplaced or treated as unknown.
 - A job or shelf list's lines may end with LF, CR LF, a CR alone, a word processor's soft line break or
   a form feed. So a form feed straight after a line end makes a blank line, which has its own number.
-- In a job list, any kind of space is a space, and byte-order and zero-width marks are ignored.
+- In a job or shelf list, any kind of space is a space, and these invisible marks are ignored: U+034F,
+  U+061C, U+180B to U+180F, U+200B to U+200F, U+202A to U+202E, U+2060 to U+206F, U+FE00 to U+FE0F,
+  U+FEFF, and U+E0000 to U+E0FFF. A soft hyphen may stand for a real one, so a number or a serial that
+  has one can't be read.
 - A part line that can't be read is flagged, and the rest of its job goes ahead.
 - Part numbers are ASCII, with no plus, comma or semicolon. Case and repeated spaces don't matter in
   them, but hyphens and leading zeros do. In a serial, leading zeros don't matter.

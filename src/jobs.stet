@@ -24,6 +24,20 @@ pub type Reader { job: Job? = none, line: Int = 0, follows_blank: Bool = false }
 
 pub fn Reader.new() -> Reader { Reader {} }
 
+// A soft hyphen isn't among these, since it may stand for a real one.
+table is_invisible(letter: Char) -> Bool {
+  '\u{34f}'                 => true  // grapheme joiner
+  '\u{61c}'                 => true  // Arabic letter mark
+  '\u{180b}'..='\u{180f}'   => true  // Mongolian variation selectors and vowel separator
+  '\u{200b}'..='\u{200f}'   => true  // zero-width space, joiners and direction marks
+  '\u{202a}'..='\u{202e}'   => true  // direction embeddings and overrides
+  '\u{2060}'..='\u{206f}'   => true  // word joiner, invisible operators and direction isolates
+  '\u{fe00}'..='\u{fe0f}'   => true  // variation selectors
+  '\u{feff}'                => true  // byte-order mark
+  '\u{e0000}'..='\u{e0fff}' => true  // tags, and more variation selectors
+  else                      => false
+}
+
 // Returns a line as it looks on a screen. A no-break space, or the byte-order mark of a second
 // file, would otherwise hide a job line, and that job would get the serial of the one before.
 pub fn as_seen(take line: Text) -> Text {
@@ -31,7 +45,7 @@ pub fn as_seen(take line: Text) -> Text {
 
   var seen = ""
   for letter in line.chars {
-    if letter is '\u{200b}'..='\u{200f}' | '\u{2060}' | '\u{feff}' { continue }
+    if is_invisible(letter) { continue }
     seen.push_char(if letter.is_space() { ' ' } else { letter })
   }
 

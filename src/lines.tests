@@ -1,7 +1,7 @@
 fn split(text: Str) -> List<Text> {
   var splitter = Splitter.new(), found = List<Text>()
   splitter.add(text, line => found.push(line.utf8_lossy()))
-  found.push(splitter.finish().utf8_lossy())
+  splitter.finish(line => found.push(line.utf8_lossy()))
   found
 }
 

@@ -55,7 +55,7 @@ fn read_table(file: cli.File) -> Catalog {
 fn for_each_line<E>(path: Path?, handle: fn([u8]) fails E) {
   var input = io.reader_or_stdin(path), splitter = Splitter.new()
   while input.next() is some(bytes) { splitter.add(bytes, handle) }
-  handle(splitter.finish())
+  splitter.finish(handle)
 }
 
 fn read_shelf(supplier: Catalog, file: cli.File) -> Relabelled {

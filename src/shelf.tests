@@ -76,7 +76,7 @@ test "any bytes can be read as a shelf line" (bytes: List<u8>) {
 fn shelf_in(list: [u8]) -> Shelf {
   var reader = Reader.new(Map()), splitter = Splitter.new()
   splitter.add(list, line => reader.add_line(line))
-  reader.add_line(splitter.finish())
+  splitter.finish(line => reader.add_line(line))
   reader.finish().shelf
 }
 
