@@ -709,6 +709,29 @@ test "next week's shelf has what wasn't used and the leftovers, and is never ove
   })
 }
 
+test "a second shelf list, old or new, is refused and not left to replace the first"
+    with scenarios {
+  (options, name) = each(
+    ("--shelf a.txt --shelf b.txt --new-shelf next.txt", "--shelf"),
+    ("--shelf a.txt --new-shelf next.txt --shelf=a.txt", "--shelf"),
+    ("--new-shelf other.txt --shelf a.txt --new-shelf next.txt", "--new-shelf"),
+    ("--new-shelf=next.txt --new-shelf next.txt", "--new-shelf"),
+  )
+  with_workshop(() => {
+    write_file("a.txt", "3 x BT-8\n")
+    write_file("b.txt", "BT-8\n")
+    expect run_command("table.csv {options}", input: "job Ute\n4 x BT-8\n")
+      == CommandResult { exit_code: 2, stderr: "renumber: {name} was given twice (see --help)\n" }
+    expect read_file("next.txt") is none and read_file("other.txt") is none
+  })
+}
+
+test "a second --total loses nothing, and is accepted" with scenarios {
+  with_workshop(() => {
+    expect run_command("table.csv --total --total") == CommandResult { stdout: "TOTAL  0 jobs\n\n" }
+  })
+}
+
 test "with no jobs and no shelf, the new shelf list is empty" with scenarios {
   with_workshop(() => {
     expect run_command("table.csv --new-shelf next.txt", input: "# nothing this week\n")
