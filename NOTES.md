@@ -26,6 +26,7 @@
     the order of its rows.
 14. In a job or shelf list, the invisible marks that are listed below never change an answer, and a
     page break never hides a line.
+15. Every shelf list that I name is counted, or the run is refused.
 
 ## Other rules
 - A replacement that covers the vehicle is followed even if the old part is still on sale. If none
@@ -110,4 +111,3 @@
   it's an empty file.
 - Anything that has the new shelf list's name refuses the run, even a folder or a broken link. A file
   that appears there during the run is left alone, and the exit code is 3.
-- If `--shelf` or `--new-shelf` is given twice, only the last counts.

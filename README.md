@@ -115,6 +115,9 @@ or `serial` line is refused, with the line of each.
 you didn't use and the packs' leftovers, by part number, with each number's first description. If FILE
 already exists, the run is refused before any output. The list is written whole or not at all.
 
+A second `--shelf` or `--new-shelf` is refused, even for the same file. Nothing is written, and it exits
+with 2.
+
 ### Stock with an old number
 A number has *simply changed* if some row replaces a single piece of it, and all such rows give just one
 piece of the same other number, with no companions. Kits don't count either way. `--shelf` follows

@@ -143,7 +143,7 @@ fn list_mistakes(input: Str, mistakes: [catalog.Mistake]) -> u8 {
 }
 
 fn main() -> u8 {
-  options = cli.read<Options>("renumber") catch e { return cli.report(e) }
+  options = cli.read<Options>("renumber", reject_repeats: true) catch e { return cli.report(e) }
   flagged = run(options) catch failure {
     return match failure {
       :bad_table(mistakes) => list_mistakes("table", mistakes)
