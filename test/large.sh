@@ -67,6 +67,17 @@ echo KIT | "$PROGRAM" kit.csv --shelf shelf.txt > out
 expect_count 0 '^LABEL'
 expect_count 1 '^ORDER  1 x KIT$'
 
+# 100,000 serials lack a separator, and each one's series has it in a later row.
+awk -v headings=$headings 'BEGIN {
+  print headings
+  for (i = 100000; i < 200000; i++) print "A" i ",B,,FJ" i "500,,,,"
+  for (i = 100000; i < 200000; i++) print "C" i ",B,,,FJ" i "-500,,,"
+}' > series.csv
+code=0
+"$PROGRAM" series.csv < /dev/null 2> out || code=$?
+test "$code" = 2
+expect_count 100000 'needs a separator'
+
 # A chain of 100,000 replacements, and then the same chain closed into a circle.
 awk -v headings=$headings 'BEGIN {
   print headings; print "P100000,,,,,1,,"
