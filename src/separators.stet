@@ -1,17 +1,12 @@
 // Finds the serials in a table that may have lost the separator after their series. HZJ10549999 is
 // read as an HZJ, so a row that was meant for an HZJ105 would be used for the wrong model.
 import ./catalog { Mistake }
-import ./serials
+import ./serials { without_separators }
 
 data Unbroken { line: Int, text: Text }
 
 // The row that shows the series may come after the slip, so nothing is judged until the end.
-pub type Survey {
-  // How each series that has a separator after it is spelled, by its letters and digits alone.
-  separated: Map<Text, Text> = Map(),
-  longest_series: Size = 0,
-  unbroken: List<Unbroken> = [],
-}
+pub type Survey { separated_series: Set<Text> = Set(), unbroken: List<Unbroken> = [] }
 
 pub fn Survey.new() -> Survey { Survey {} }
 
@@ -21,28 +16,26 @@ pub fn Survey.add(edit self, line: Int, cell: Str) {
   if serial.unbroken is some(text) {
     @unbroken.push(Unbroken { line, text })
   } else if not serial.series.is_empty() {
-    joined = serials.without_separators(serial.series)
-    @longest_series = max(@longest_series, joined.size)
-    @separated[joined] = serial.series
+    @separated_series.add(serial.series)
   }
 }
 
-// Returns the longest separated series that this serial just adds digits to.
-fn Survey.series_in(self, text: Str) -> Text? {
-  joined = serials.without_separators(text)
-  last_letter = joined.bytes.find_last_where(b => b.is_letter()) else panic("a series has a letter")
-  for end in reverse last_letter + 1..=min(joined.size - 1, @longest_series) {
-    if @separated.get(joined[..end]) is some(series) { return series }
-  }
-
-  none
-}
-
+// Each mistake names the longest series that its serial just adds digits to.
 pub fn Survey.mistakes(self) -> List<Mistake> {
-  @unbroken.filter_map(serial => {
-    series = try @series_in(serial.text)
-    message =
-      "{serial.text} needs a separator before its number, since the table has one after {series}"
-    Mistake { line: serial.line, message }
-  })
+  spellings = Map.of(@separated_series.keys(), series => (without_separators(series), series))
+  longest = spellings.map((joined, _) => joined.size).max() else return []
+  var found = List<Mistake>()
+  for serial in @unbroken {
+    joined = without_separators(serial.text)
+    last_letter = joined.bytes.find_last_where(b => b.is_letter()) else panic("it has a series")
+    for end in reverse last_letter + 1..=min(joined.size - 1, longest) {
+      series = spellings.get(joined[..end]) else continue
+      message =
+        "{serial.text} needs a separator before its number, since the table has one after {series}"
+      found.push(Mistake { line: serial.line, message })
+      break
+    }
+  }
+
+  found
 }
