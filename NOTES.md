@@ -1,9 +1,9 @@
 # Notes
 
 ## Open questions
-- Should shelf stock be relabelled by a row that has a serial range, or is marked unsure? The ticket's
-  "simply changed" doesn't leave those out, but rules 1, 5 and 7 do: the shelf has no serial, and
-  relabelled stock goes to any job. So for now it isn't, and you may order a part that's in an old bin.
+- Should a first_serial or last_serial that's only a series, such as HZJ105 beside HZJ105-100, be
+  refused? It adds no digits to the series, so for now it isn't. It's read as number 105 of the series
+  HZJ, so its row flags an HZJ105, but can be used for an HZJ.
 
 ## Rules that must always hold
 1. I'm never given a replacement that's meant for other serial numbers.
@@ -15,7 +15,8 @@
 6. One job never changes what another needs, or its order if there's no total. Only one is held at a
    time, and memory doesn't grow with the number of jobs.
 7. A job with a suspect line never gets a replacement that depends on a serial.
-8. Whatever its notes hold, a table is either refused or has every row that I wrote.
+8. Whatever its notes hold, a table is either refused or has every row that I wrote, except as
+   README.md says of stray quotes under Limits.
 9. Relabelling loses no piece and adds none. For every part, the relabelled shelf plus what I order
    equals what the unflagged lines need plus the new shelf.
 10. I never take more than the shelf has, or order a pack that I could do without.
@@ -23,7 +24,7 @@
     overwrite a file.
 12. No stock changes its number without a LABEL line that says so.
 13. If my table writes a series both with a separator after it and without, it's refused, whatever
-    the order of its rows.
+    the order of its rows. README.md says just which rows, and has a limit on misplaced separators.
 14. In a job or shelf list, the invisible marks that are listed below never change an answer, and a
     page break never hides a line.
 15. Every shelf list that I name is counted, or the run is refused.

@@ -140,7 +140,12 @@ serial ranges. NOTES.md says where it then stops.
 - So does one with no `serial` line after it, if the job above it has no part lines.
 - A row with a misspelled series, such as JF40, or a first_serial of `from 100`, may be taken to be for
   another model.
-- If neither the table nor the job has separators, FJ4510000 counts as inside "from FJ4050000".
+- Where the table gives a series no separator, it ends at its last letter. So FJ4041200 and FJ40041200
+  differ, and FJ4510000 counts as inside a range from FJ4050000.
+- A misplaced separator is believed, in a job or the table: `HZJ 10512345` is an HZJ.
+- `C/D`, `C D` and `2xC` are each read as one number. So are `6 BT-8` and `BT-8 bolts`, so such stock
+  isn't counted as BT-8.
+- Joining files can lose a line if the first has no last line end.
 - Stray quotes can still hide a row that's short of commas, or rows after a quote that opens in the
   headings and closes in another column.
 - A run that's killed as it saves the new shelf list may leave a hidden, unfinished file beside it.
@@ -211,7 +216,12 @@ several, and vehicles from a series that the table doesn't know.
 - Which kits are made up, and flagging different kits that compete for a part. Where no rows compete
   or wait for one another, the kits are compared with a plain model.
 - That a serial with no separator, or with another word beside its series, changes no order
-  except by flagging it. For a job's serial, the table has to have its true series.
+  except by flagging it or getting the table refused. For a job's serial, the table has to have its
+  true series. For a table's, the job mustn't be in the series that it's misread as.
+- Which rows are refused for a serial that lacks a separator, against a plain model.
+- That a cell is refused if it has a stray mark or a line break in place of a plus.
+- That invisible marks in a job or shelf list change no answer, and that a page break ends a line.
+- That a second `--shelf` or `--new-shelf` is refused.
 - Which lines are marked as suspect, against a plain model.
 - That a table with stray quotes in its notes is either refused or has all of its rows.
 - The lines and steps that are printed under each order.
