@@ -1,10 +1,5 @@
 # Notes
 
-## Open questions
-- Should a first_serial or last_serial that's only a series, such as HZJ105 beside HZJ105-100, be
-  refused? It adds no digits to the series, so for now it isn't. It's read as number 105 of the series
-  HZJ, so its row flags an HZJ105, but can be used for an HZJ.
-
 ## Rules that must always hold
 1. I'm never given a replacement that's meant for other serial numbers.
 2. A replacement never comes without the adapters and other companions that it needs.

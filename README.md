@@ -142,6 +142,8 @@ serial ranges. NOTES.md says where it then stops.
   another model.
 - Where the table gives a series no separator, it ends at its last letter. So FJ4041200 and FJ40041200
   differ, and FJ4510000 counts as inside a range from FJ4050000.
+- A range's end that's only a series, such as HZJ105 beside HZJ105-100, is read as number 105 of the
+  series HZJ. So an HZJ can get that row's part.
 - A misplaced separator is believed, in a job or the table: `HZJ 10512345` is an HZJ.
 - `C/D`, `C D` and `2xC` are each read as one number. So are `6 BT-8` and `BT-8 bolts`, so such stock
   isn't counted as BT-8.
