@@ -4,21 +4,17 @@ import server/scenarios {
   CommandResult, becomes_true, check_all_or_nothing, main_host, read_file, run_command,
   set_disk_fault, start_command, write_file,
 }
+import ./command/tool { check_run, with_table }
 import ./samples { headings, table_text }
 import ./worlds { World, lines_starting, make_world, make_world_of_changes, part_count, part_named }
 
 const early_job = "job Early\nserial 99\nA\n"
 const early_order = "JOB    Early, serial 99\nORDER  1 x A\n         line 3: A\n\n"
 
-fn with_tool(scene: fn()) {
-  good = table_text(["A,B,,100", "A,,,,,1", "B,,,,,10"])
-  bad = table_text(["A,B,,9,8", "A,,,,,1", "C"])
-  files: List<(Str, [u8])> = [("table.csv", good), ("bad.csv", bad), ("jobs.txt", early_job)]
-  scenarios.run(main, autostart: false, files: files, scene)
-}
+const small_table = table_text(["A,B,,100", "A,,,,,1", "B,,,,,10"])
 
 test "jobs come from a file or from standard input" with scenarios {
-  with_tool(() => {
+  with_table(small_table, [("jobs.txt", early_job)], () => {
     expect run_command("table.csv jobs.txt") == CommandResult { stdout: early_order }
     expect run_command("table.csv", input: early_job) == CommandResult { stdout: early_order }
     expect run_command("table.csv -", input: "\u{feff}job Early\r\nserial 99\r\nA")
@@ -28,14 +24,14 @@ test "jobs come from a file or from standard input" with scenarios {
 }
 
 test "no part is lost from a list whose lines end with a CR alone" with scenarios {
-  with_tool(() => {
+  with_table(small_table, () => {
     expect run_command("table.csv", input: early_job.replace("\n", each("\r", "\r\r\n")))
       == CommandResult { stdout: early_order }
   })
 }
 
 test "each job has its own serial and its own packs" with scenarios {
-  with_tool(() => {
+  with_table(small_table, () => {
     result = run_command("table.csv", input: "{early_job}job\nserial 100\nA\njob\nB\njob\nA\n")
     expect result.stdout.lines()
         .filter(line => line.starts_with("ORDER") or line.starts_with("FLAG"))
@@ -72,8 +68,7 @@ test "each job in a list gets just what it would get alone" (seed: u64) with sce
   if rng.below(4) == 0 { list[0].remove(0) }
 
   text = table_text(rows.map(row => row[..]))
-  files: List<(Str, [u8])> = [("table.csv", text)]
-  scenarios.run(main, autostart: false, files: files, () => {
+  with_table(text, () => {
     var stdout = "", lines_before = 0
     for job in list {
       // The blank lines keep the job's line numbers as they are in the list.
@@ -97,14 +92,15 @@ test "each job in a list gets just what it would get alone" (seed: u64) with sce
 }
 
 test "flags are counted, and make it exit with 1" with scenarios {
-  with_tool(() => {
+  with_table(small_table, () => {
     result = run_command("table.csv", input: "job\nZ\njob\n0 x A\n{early_job}")
     expect result.exit_code == 1 and result.stderr == "renumber: 2 lines flagged\n"
   })
 }
 
 test "a bad table or a missing file orders nothing, and exits with 2" with scenarios {
-  with_tool(() => {
+  bad_table = table_text(["A,B,,9,8", "A,,,,,1", "C"])
+  with_table(small_table, [("bad.csv", bad_table), ("jobs.txt", early_job)], () => {
     expect run_command("bad.csv jobs.txt") == CommandResult {
       exit_code: 2,
       stderr: "renumber: table line 2: first_serial is after last_serial\n"
@@ -118,7 +114,7 @@ test "a bad table or a missing file orders nothing, and exits with 2" with scena
 }
 
 test "a job is written as soon as the next one starts" with scenarios {
-  with_tool(() => {
+  with_table(small_table, () => {
     process = start_command("table.csv")
     process.type_text("{early_job}job Next\n")
     expect becomes_true(1s, () => process.stdout() == early_order)
@@ -128,7 +124,7 @@ test "a job is written as soon as the next one starts" with scenarios {
 }
 
 test "lost output makes it exit with 3" with scenarios {
-  with_tool(() => {
+  with_table(small_table, [("jobs.txt", early_job)], () => {
     process = start_command("table.csv jobs.txt")
     process.close_output()
     expect process.wait_for_exit(1m) == 3
@@ -136,7 +132,7 @@ test "lost output makes it exit with 3" with scenarios {
 }
 
 test "a list whose lines end with a CR alone isn't held until it ends" with scenarios {
-  with_tool(() => {
+  with_table(small_table, () => {
     process = start_command("table.csv")
     process.type_text("{early_job}job Next\n".replace("\n", "\r"))
     expect becomes_true(1s, () => process.stdout() == early_order)
@@ -144,7 +140,7 @@ test "a list whose lines end with a CR alone isn't held until it ends" with scen
 }
 
 test "no part is lost after a word processor's soft line break" with scenarios {
-  with_tool(() => {
+  with_table(small_table, () => {
     expect run_command("table.csv", input: early_job.replace("\n", "\u{b}"))
       == CommandResult { stdout: early_order }
   })
@@ -167,7 +163,7 @@ test "however lines end or arrive, each job is written when the next starts" (se
   var rng = random.new(seed)
   end = line_ends[rng.below(line_ends.size)]
   kinds: List<Text> = ["serial 99", "A", "2 x B # bolts", "Z", ""]
-  with_tool(() => {
+  with_table(small_table, () => {
     process = start_command("table.csv")
     var so_far = ""
     for _ in 0..3 {
@@ -186,36 +182,26 @@ test "however lines end or arrive, each job is written when the next starts" (se
   })
 }
 
-const example_table: [u8] = embed "../examples/table.csv"
-const example_jobs: [u8] = embed "../examples/jobs.txt"
-const example_orders: [u8] = embed "../examples/orders.txt"
+const example_table: Str = embed "../examples/table.csv"
+const example_jobs: Str = embed "../examples/jobs.txt"
+const example_orders: Str = embed "../examples/orders.txt"
 
 // A thorough run also damages these files, and looks for a panic.
 test "README.md's example gives its orders" with scenarios {
-  files: List<(Str, [u8])> = [("table.csv", example_table), ("jobs.txt", example_jobs)]
-  scenarios.run(main, autostart: false, files: files, () => {
-    expect run_command("table.csv jobs.txt").stdout == example_orders.utf8_lossy()
+  with_table(example_table, [("jobs.txt", example_jobs)], () => {
+    expect run_command("table.csv jobs.txt").stdout == example_orders
   })
 }
 
-fn check_run(table_csv: Str, input: Str, expected: CommandResult) {
-  files: List<(Str, [u8])> = [("table.csv", table_csv)]
-  scenarios.run(main, autostart: false, files: files, () => {
-    expect run_command("table.csv", input: input) == expected
-  })
-}
-
-fn pump_table() -> Text {
-  table_text([
-    "WP-1,WP-2,,,FJ40-49999",
-    "WP-1,WP-3,,FJ40-50000",
-    "WP-2,,,,,1",
-    "WP-3,,,,,1",
-    "HA-7,,,,,1",
-    "OF-1,OF-2,,FJ40-60000",
-    "OF-2,,,,,1",
-  ])
-}
+const pump_table = table_text([
+  "WP-1,WP-2,,,FJ40-49999",
+  "WP-1,WP-3,,FJ40-50000",
+  "WP-2,,,,,1",
+  "WP-3,,,,,1",
+  "HA-7,,,,,1",
+  "OF-1,OF-2,,FJ40-60000",
+  "OF-2,,,,,1",
+])
 
 test "the parts below a mistyped job line don't get the serial above it" with scenarios {
   input = "job Ute\nserial FJ40-41200\nHA-7\n\njbo Truck\nWP-1\n"
@@ -234,7 +220,7 @@ test "the parts below a mistyped job line don't get the serial above it" with sc
 
     """
   stderr = "renumber: 2 lines flagged\n"
-  check_run(pump_table(), input, CommandResult { exit_code: 1, stdout, stderr })
+  check_run(pump_table, input, CommandResult { exit_code: 1, stdout, stderr })
 }
 
 test "an unreadable line can be suspect, and the next job keeps its serial" with scenarios {
@@ -260,7 +246,7 @@ test "an unreadable line can be suspect, and the next job keeps its serial" with
 
     """
   stderr = "renumber: 2 lines flagged\n"
-  check_run(pump_table(), input, CommandResult { exit_code: 1, stdout, stderr })
+  check_run(pump_table, input, CommandResult { exit_code: 1, stdout, stderr })
 }
 
 test "an unknown number isn't suspect if it's first, last or after no blank line" with scenarios {
@@ -291,7 +277,7 @@ test "an unknown number isn't suspect if it's first, last or after no blank line
 
     """
   stderr = "renumber: 5 lines flagged\n"
-  check_run(pump_table(), input, CommandResult { exit_code: 1, stdout, stderr })
+  check_run(pump_table, input, CommandResult { exit_code: 1, stdout, stderr })
 }
 
 fn refusal_for_quote(line: Int) -> CommandResult {
@@ -389,21 +375,17 @@ test "a slash in a word, a line break by a plus and a longer series aren't slips
   check_run(text, "job Pump\nserial AB500\nW-1\nC\n2 x D\n", CommandResult { stdout })
 }
 
-fn with_workshop(scene: fn()) {
-  text = table_text([
-    "WP-100,WP-200,HA-7 + 4 x BT-8,,FJ40-49999",
-    "WP-100,WP-200,,FJ40-50000",
-    "WP-200,,,,,1,,Water pump",
-    "HA-7,,,,,1",
-    "BT-8,,,,,10,,Bolt M8",
-    "SL-40 + 2 x CP-41,KIT-44",
-    "KIT-44,,,,,1",
-    "SL-40,,,,,1",
-    "CP-41,,,,,4",
-  ])
-  files: List<(Str, [u8])> = [("table.csv", text)]
-  scenarios.run(main, autostart: false, files: files, scene)
-}
+const workshop_table = table_text([
+  "WP-100,WP-200,HA-7 + 4 x BT-8,,FJ40-49999",
+  "WP-100,WP-200,,FJ40-50000",
+  "WP-200,,,,,1,,Water pump",
+  "HA-7,,,,,1",
+  "BT-8,,,,,10,,Bolt M8",
+  "SL-40 + 2 x CP-41,KIT-44",
+  "KIT-44,,,,,1",
+  "SL-40,,,,,1",
+  "CP-41,,,,,4",
+])
 
 test "a total rounds up to packs once, and makes no kit from different jobs" with scenarios {
   input = "job Ute\nserial FJ40-41200\nWP-100\n\n"
@@ -445,7 +427,7 @@ test "a total rounds up to packs once, and makes no kit from different jobs" wit
 
 
     """
-  with_workshop(() => {
+  with_table(workshop_table, () => {
     expect run_command("table.csv --total", input: input) == CommandResult { stdout }
   })
 }
@@ -457,14 +439,14 @@ test "the total's heading counts every job and every flag" with scenarios {
     ("ZZ-1\n", "TOTAL  1 job, leaving out 1 flagged line", 1),
     ("0 x HA-7\njob\nserial ?\n", "TOTAL  2 jobs, leaving out 2 flagged lines", 1),
   )
-  with_workshop(() => {
+  with_table(workshop_table, () => {
     result = run_command("table.csv --total", input: input)
     expect result.stdout.ends_with("{heading}\n\n") and result.exit_code == exit_code
   })
 }
 
 test "with a total, a job is still written as soon as the next one starts" with scenarios {
-  with_tool(() => {
+  with_table(small_table, () => {
     process = start_command("table.csv --total")
     process.type_text("{early_job}job Next\n")
     expect becomes_true(1s, () => process.stdout() == early_order.replace("ORDER", "NEED "))
@@ -474,7 +456,7 @@ test "with a total, a job is still written as soon as the next one starts" with 
 test "a total may reach 2^63 - 1, and past that only the jobs are written" with scenarios {
   most = Int.max_value()
   input = "job\n{most - 1} x BT-8\njob\nBT-8\n"
-  with_workshop(() => {
+  with_table(workshop_table, () => {
     expect run_command("table.csv --total", input: input).stdout
       .ends_with("(10 a pack: {most} needed, 3 left over)  # Bolt M8\n\n")
 
@@ -487,7 +469,7 @@ test "a total may reach 2^63 - 1, and past that only the jobs are written" with 
 }
 
 test "there's no total if the job list can't be read" with scenarios {
-  with_workshop(() => {
+  with_table(workshop_table, () => {
     expect run_command("table.csv x --total")
       == CommandResult { exit_code: 2, stderr: "renumber: \"x\": no such file or folder\n" }
   })
@@ -520,7 +502,7 @@ test "stock that keeps its number counts only toward it, and never makes or brea
 
 
     """
-  with_workshop(() => {
+  with_table(workshop_table, () => {
     write_file("shelf.txt", "KIT-44\n2 x SL-40\n4 x CP-41\n10 x BT-8\n")
     expect run_command("table.csv {each("--total ", "")}--shelf shelf.txt", input: input)
       == CommandResult { exit_code: 1, stdout, stderr: "renumber: 2 lines flagged\n" }
@@ -528,7 +510,7 @@ test "stock that keeps its number counts only toward it, and never makes or brea
 }
 
 test "a bad or missing shelf list writes nothing, and exits with 2" with scenarios {
-  with_workshop(() => {
+  with_table(workshop_table, () => {
     expect run_command("table.csv --shelf shelf.txt", input: "job Ute\nBT-8\n")
       == CommandResult { exit_code: 2, stderr: "renumber: \"shelf.txt\": no such file or folder\n" }
 
@@ -542,22 +524,15 @@ test "a bad or missing shelf list writes nothing, and exits with 2" with scenari
 
 test "a shelf list's lines may end as a job list's do" with scenarios {
   lines = "2 x BT-8 # bin 4\n\nBT-8".replace("\n", line_ends[each(0..line_ends.size)])
-  with_workshop(() => {
+  with_table(workshop_table, () => {
     write_file("shelf.txt", lines)
     expect run_command("table.csv --shelf shelf.txt", input: "BT-8\n").stdout
       .ends_with("TOTAL  1 job\nSHELF  1 x BT-8  (2 left)  # Bolt M8\n\n")
   })
 }
 
-fn check_lists(shelf_list: Str, input: Str, expected: CommandResult) {
-  text = table_text([
-    "W,EARLY,,,FJ40-49999", "W,LATE,,FJ40-50000", "EARLY,,,,,1", "LATE,,,,,1", "B,,,,,1",
-  ])
-  files: List<(Str, [u8])> = [("table.csv", text), ("shelf.txt", shelf_list)]
-  scenarios.run(main, autostart: false, files: files, () => {
-    expect run_command("table.csv --shelf shelf.txt", input: input) == expected
-  })
-}
+const early_or_late_table =
+  table_text(["W,EARLY,,,FJ40-49999", "W,LATE,,FJ40-50000", "EARLY,,,,,1", "LATE,,,,,1", "B,,,,,1"])
 
 test "a page break after a description doesn't hide a job, a part or stock" with scenarios {
   stdout = """
@@ -579,10 +554,12 @@ test "a page break after a description doesn't hide a job, a part or stock" with
 
 
     """
-  check_lists(
-    "4 x B # bin 1\u{c}6 x LATE\n",
+  shelf_list = "4 x B # bin 1\u{c}6 x LATE\n"
+  check_run(
+    early_or_late_table,
     "job Ute\nserial FJ40-100\nB # bolt\u{c}job Truck\nW # pump\u{c}2 x LATE\n",
     CommandResult { exit_code: 1, stdout, stderr: "renumber: 1 line flagged\n" },
+    shelf_list,
   )
 }
 
@@ -606,7 +583,8 @@ test "an invisible mark doesn't hide a job line, flag a part or refuse a shelf l
     """
   input = "job Ute\nserial FJ40-100\n\u{202a}B\u{202c}\n"
     + "\u{202a}job Truck\n\u{2066}serial FJ40-60000\u{2069}\n\u{61c}W\u{180e}\n"
-  check_lists("2 x \u{202a}B\u{202c}\u{fe0f}\n", input, CommandResult { stdout })
+  shelf_list = "2 x \u{202a}B\u{202c}\u{fe0f}\n"
+  check_run(early_or_late_table, input, CommandResult { stdout }, shelf_list)
 }
 
 fn any_list(edit rng: Rng, kinds: [Str]) -> Text {
@@ -639,7 +617,7 @@ test "invisible marks anywhere in either list never change an answer" (seed: u64
     "job Ute", "job\nserial FJ40-7", "WP-100", "2 x BT-8 # bolt", "ZZ", "# due", "",
   ])
   shelf_list = any_list(edit rng, ["3 x BT-8 # bin 4", "HA-7", "0 x ZZ", "# shed", ""])
-  with_workshop(() => {
+  with_table(workshop_table, () => {
     write_file("shelf.txt", shelf_list)
     plain = run_command("table.csv --shelf shelf.txt --new-shelf plain.txt", input: input)
     write_file("shelf.txt", with_marks(edit rng, shelf_list))
@@ -695,7 +673,7 @@ test "next week's shelf has what wasn't used and the leftovers, and is never ove
     """
   shelf_list = "# back shed\nwp-200\n2 x BT-8  # bin 4\n\n0 x HA-7\n3 x WP-100\n1x BT-8  # glovebox\n5 x ZZ-1\n"
   next_list = "6 x BT-8  # bin 4\n3 x WP-100\n5 x ZZ-1\n"
-  with_workshop(() => {
+  with_table(workshop_table, () => {
     write_file("shelf.txt", shelf_list)
     expect run_command("table.csv --shelf shelf.txt --new-shelf next.txt", input: input)
       == CommandResult { exit_code: 1, stdout, stderr: "renumber: 1 line flagged\n" }
@@ -717,7 +695,7 @@ test "a second shelf list, old or new, is refused and not left to replace the fi
     ("--new-shelf other.txt --shelf a.txt --new-shelf next.txt", "--new-shelf"),
     ("--new-shelf=next.txt --new-shelf next.txt", "--new-shelf"),
   )
-  with_workshop(() => {
+  with_table(workshop_table, () => {
     write_file("a.txt", "3 x BT-8\n")
     write_file("b.txt", "BT-8\n")
     expect run_command("table.csv {options}", input: "job Ute\n4 x BT-8\n")
@@ -727,13 +705,13 @@ test "a second shelf list, old or new, is refused and not left to replace the fi
 }
 
 test "a second --total loses nothing, and is accepted" with scenarios {
-  with_workshop(() => {
+  with_table(workshop_table, () => {
     expect run_command("table.csv --total --total") == CommandResult { stdout: "TOTAL  0 jobs\n\n" }
   })
 }
 
 test "with no jobs and no shelf, the new shelf list is empty" with scenarios {
-  with_workshop(() => {
+  with_table(workshop_table, () => {
     expect run_command("table.csv --new-shelf next.txt", input: "# nothing this week\n")
       == CommandResult { stdout: "TOTAL  0 jobs\n\n" }
     expect read_file("next.txt") == ""
@@ -741,7 +719,7 @@ test "with no jobs and no shelf, the new shelf list is empty" with scenarios {
 }
 
 test "there's no new shelf list without a whole total" with scenarios {
-  with_workshop(() => {
+  with_table(workshop_table, () => {
     too_many = "job\n{Int.max_value()} x BT-8\njob\nBT-8\n"
     expect run_command("table.csv --new-shelf next.txt", input: too_many).exit_code == 2
     expect run_command("table.csv x --new-shelf next.txt").exit_code == 2
@@ -755,23 +733,22 @@ test "there's no new shelf list without a whole total" with scenarios {
 }
 
 test "a new shelf list that can't be written leaves no file, and exits with 3" with scenarios {
-  with_tool(() => {
+  with_table(small_table, [("jobs.txt", early_job)], () => {
     set_disk_fault(each(:full, :error))
     result = run_command("table.csv --new-shelf next.txt", input: "B\n")
     expect result.exit_code == 3 and result.stdout.ends_with("9 left over)\n\n")
-    expect main_host().edit_disk(disk => disk.files.keys()).sorted()
-      == ["bad.csv", "jobs.txt", "table.csv"]
+    expect main_host().edit_disk(disk => disk.files.keys()).sorted() == ["jobs.txt", "table.csv"]
   })
 }
 
 test "a kill or a power cut leaves all of the new shelf list or none" with scenarios {
-  with_workshop(
-    () => check_all_or_nothing("table.csv --new-shelf next.txt", input: "BT-8\nCP-41\n")
-  )
+  with_table(workshop_table, () => {
+    check_all_or_nothing("table.csv --new-shelf next.txt", input: "BT-8\nCP-41\n")
+  })
 }
 
 test "of two runs that want the same new shelf list, the later leaves the other's" with scenarios {
-  with_workshop(() => {
+  with_table(workshop_table, () => {
     slower = start_command("table.csv --new-shelf next.txt")
     slower.type_text("BT-8\njob\n")
     expect becomes_true(1s, () => slower.stdout().contains("NEED"))
@@ -781,35 +758,25 @@ test "of two runs that want the same new shelf list, the later leaves the other'
   })
 }
 
-fn with_old_stock(shelf_list: Str, scene: fn()) {
-  text = table_text([
-    "BT-7,BT-8",
-    "BT-8,BT-9",
-    "BT-9,,,,,10,,Bolt M8",
-    "BT-8,,,,,5",
-    "TR-20,TR-21 + 2 x TE-22",
-    "TR-21,,,,,1",
-    "TE-22,,,,,1",
-    "AL-1,AL-2,2 x BT-7",
-    "AL-2,,,,,1,,Alternator",
-    "SL-40 + 2 x CP-41,KIT-44",
-    "SL-40,SL-42",
-    "SL-42,,,,,1,,Seal",
-    "KIT-44,,,,,1",
-    "CP-41,,,,,4",
-    "GK-1,GK-2",
-    "SH-1,2 x SH-2",
-    "SH-2,,,,,1",
-  ])
-  files: List<(Str, [u8])> = [("table.csv", text), ("shelf.txt", shelf_list)]
-  scenarios.run(main, autostart: false, files: files, scene)
-}
-
-fn check_old_stock(shelf_list: Str, input: Str, expected: CommandResult) {
-  with_old_stock(shelf_list, () => {
-    expect run_command("table.csv --shelf shelf.txt", input: input) == expected
-  })
-}
+const changes_table = table_text([
+  "BT-7,BT-8",
+  "BT-8,BT-9",
+  "BT-9,,,,,10,,Bolt M8",
+  "BT-8,,,,,5",
+  "TR-20,TR-21 + 2 x TE-22",
+  "TR-21,,,,,1",
+  "TE-22,,,,,1",
+  "AL-1,AL-2,2 x BT-7",
+  "AL-2,,,,,1,,Alternator",
+  "SL-40 + 2 x CP-41,KIT-44",
+  "SL-40,SL-42",
+  "SL-42,,,,,1,,Seal",
+  "KIT-44,,,,,1",
+  "CP-41,,,,,4",
+  "GK-1,GK-2",
+  "SH-1,2 x SH-2",
+  "SH-2,,,,,1",
+])
 
 test "stock counts under its new number" with scenarios {
   stdout = """
@@ -825,7 +792,8 @@ test "stock counts under its new number" with scenarios {
 
 
     """
-  check_old_stock("6 x BT-7\n", "job Ute\n4 x BT-7\n", CommandResult { stdout })
+  shelf_list = "6 x BT-7\n"
+  check_run(changes_table, "job Ute\n4 x BT-7\n", CommandResult { stdout }, shelf_list)
 }
 
 test "relabelled stock adds up, and is on next week's shelf under its new number" with scenarios {
@@ -866,7 +834,8 @@ test "relabelled stock adds up, and is on next week's shelf under its new number
 
 
     """
-  with_old_stock("2 x BT-8\n3 x bt-7  # bin 4\nBT-9  # glovebox\nBT-7\n2 x SL-40\n", () => {
+  shelf_list = "2 x BT-8\n3 x bt-7  # bin 4\nBT-9  # glovebox\nBT-7\n2 x SL-40\n"
+  with_table(changes_table, [("shelf.txt", shelf_list)], () => {
     expect run_command(
       "table.csv --shelf shelf.txt --new-shelf next.txt",
       input: "job Ute\nAL-1\n9 x BT-9\n",
@@ -897,10 +866,12 @@ test "stock that hasn't simply changed isn't relabelled, split or flagged" with 
 
 
     """
-  check_old_stock(
-    "TR-20\nAL-1\nSH-1\nGK-1\n3 x ZZ-1\n",
+  shelf_list = "TR-20\nAL-1\nSH-1\nGK-1\n3 x ZZ-1\n"
+  check_run(
+    changes_table,
     "job Ute\nTR-21\nAL-2\nSH-2\nGK-1\n",
     CommandResult { exit_code: 1, stdout, stderr: "renumber: 1 line flagged\n" },
+    shelf_list,
   )
 }
 
@@ -924,10 +895,12 @@ test "a kit's part is relabelled singly, and never made into the kit" with scena
 
 
     """
-  check_old_stock(
-    "3 x SL-40\n2 x CP-41\n",
+  shelf_list = "3 x SL-40\n2 x CP-41\n"
+  check_run(
+    changes_table,
     "job Ute\nSL-40\n2 x CP-41\n\njob Truck\nSL-40\n",
     CommandResult { stdout },
+    shelf_list,
   )
 }
 
@@ -939,20 +912,19 @@ test "there's a label even if no job needs the part, but not for a count of 0" w
 
 
     """
-  check_old_stock("SL-40\n0 x BT-7\n12 x BT-8\n", "# nothing this week\n", CommandResult { stdout })
+  shelf_list = "SL-40\n0 x BT-7\n12 x BT-8\n"
+  check_run(changes_table, "# nothing this week\n", CommandResult { stdout }, shelf_list)
 }
 
 test "a shelf list is refused if relabelling takes a count past 2^63 - 1" with scenarios {
   stderr = "renumber: shelf line 2: the lines for BT-9 add up to more than 2^63 - 1\n"
-  check_old_stock("9223372036854775807 x BT-9\nBT-7\n", "job Ute\nBT-9\n", CommandResult {
-    exit_code: 2,
-    stderr,
-  })
+  shelf_list = "9223372036854775807 x BT-9\nBT-7\n"
+  check_run(changes_table, "job Ute\nBT-9\n", CommandResult { exit_code: 2, stderr }, shelf_list)
 }
 
 test "a job gets no stock by way of a row that's unsure, or for other serials" with scenarios {
   row = each("A,B,,100", "A,B,,,,,yes")
-  with_old_stock("3 x A\n", () => {
+  with_table(changes_table, [("shelf.txt", "3 x A\n")], () => {
     write_file("table.csv", table_text([row, "A,,,,,1", "B,,,,,1"]))
     result =
       run_command("table.csv --shelf shelf.txt --new-shelf next.txt", input: "serial 99\nB\n")
@@ -1047,8 +1019,7 @@ test "week after week, the jobs are as they were and the total matches a plain m
     first_list.add("{count} x p{part}\n")
   }
 
-  files: List<(Str, [u8])> = [("table.csv", text), ("week0", first_list)]
-  scenarios.run(main, autostart: false, files: files, () => {
+  with_table(text, [("week0", first_list)], () => {
     for week in 0..3 {
       list = List.filled_by(rng.below(5), _ => make_job(edit rng, world, "Ute"))
       input = list.flat_map(job => job).join("\n")
