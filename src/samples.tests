@@ -25,6 +25,19 @@ pub fn job_of(lines: [Str]) -> Job {
   job
 }
 
+// Every way that a line of either list may end.
+pub const line_ends: List<Text> = [
+  "\n",
+  "\r\n",
+  "\r",
+  "\r\r\n",
+  "\u{b}",
+  "\u{c}",
+  "\u{85}",
+  "\u{2028}",
+  "\u{2029}",
+]
+
 // The first and last code point of each run of marks that both lists ignore.
 pub const invisible_marks: List<(Int, Int)> = [
   (0x34f, 0x34f),

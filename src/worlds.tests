@@ -190,6 +190,21 @@ pub fn World.job_lines(self) -> List<Text> {
   lines
 }
 
+// Lines that a job may have by mistake, or that mean nothing.
+const odd_lines: List<Text> = ["serial 3", "serial ?", "0 x P1", "jbo Truck", "# P1", ""]
+
+// The lines of another vehicle's job, from its job line on, which may have an odd one among them.
+pub fn make_job(edit rng: Rng, world: World, name: Str) -> List<Text> {
+  var lines = world.with_new_job(edit rng).job_lines()
+  if lines[0] == "job" { lines.remove(0) }
+  if rng.below(3) == 0 {
+    lines.insert(rng.below(lines.size + 1), odd_lines[rng.below(odd_lines.size)])
+  }
+
+  lines.insert(0, "job {name}")
+  lines
+}
+
 pub fn World.run(self) -> (Plan, Text) { run_text(@table_rows(), @job_lines()) }
 
 pub fn run_text(rows: [Text], lines: [Text]) -> (Plan, Text) {
