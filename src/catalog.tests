@@ -50,7 +50,7 @@ test "a series is spelled one way" {
 }
 
 fn refused_lines(rows: [Text]) -> List<Int> {
-  _ = catalog_of(rows.map(row => row[..])) catch e { return e.mistakes.map(found => found.line) }
+  _ = catalog_of(rows) catch e { return e.mistakes.map(found => found.line) }
   []
 }
 
@@ -158,7 +158,7 @@ test "any number that the table takes is the same part in a job" (seed: u64) {
   }
 }
 
-fn one_of(edit rng: Rng, choices: [Str]) -> Text { choices[rng.below(choices.size)] }
+fn one_of(edit rng: Rng, choices: [Text]) -> Text { choices[rng.below(choices.size)] }
 
 // What may stand between two parts in place of a plus: a line break, or any marks between spaces.
 fn any_slip(edit rng: Rng) -> Text {
@@ -175,7 +175,7 @@ test "a cell has just the parts that were meant, or is refused for a slip betwee
   seed: u64,
 ) {
   var rng = random.new(seed)
-  gaps: List<Str> = ["", " ", "\n", "\r\n", "\u{c}", " \n\n\t"]
+  gaps: List<Text> = ["", " ", "\n", "\r\n", "\u{c}", " \n\n\t"]
   for _ in 0..20 {
     var cell = one_of(edit rng, gaps), meant: Bundle = Map(), has_slip = false
     for index in 0..1 + rng.below(3) {

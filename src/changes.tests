@@ -3,8 +3,8 @@ import ./samples { catalog_of }
 import ./worlds { Line, World, lines_starting, make_world_of_changes, part_count, part_named }
 
 // A, B, C and D are on sale, and no other number is.
-fn changes_in(rows: [Str]) -> List<Text> {
-  on_sale: List<Str> = ["A,,,,,1", "B,,,,,5", "C,,,,,10", "D,,,,,1"]
+fn changes_in(rows: [Text]) -> List<Text> {
+  on_sale: List<Text> = ["A,,,,,1", "B,,,,,5", "C,,,,,10", "D,,,,,1"]
   new_numbers(catalog_of(on_sale + rows)).map((part, end) => "{part} as {end}").sorted()
 }
 
@@ -55,10 +55,7 @@ test "stock stops before a change that it can't follow, if that number is on sal
   expect changes_in(["A,B", "B,X", "X,C{doubt}"]).is_empty()
 }
 
-fn new_numbers_in(world: World) -> NewNumbers {
-  rows = world.table_rows()
-  new_numbers(catalog_of(rows.map(row => row[..])))
-}
+fn new_numbers_in(world: World) -> NewNumbers { new_numbers(catalog_of(world.table_rows())) }
 
 test "the new numbers match a plain model" (seed: u64) {
   var rng = random.new(seed)

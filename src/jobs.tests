@@ -71,7 +71,7 @@ test "lists that look the same on a screen are read as the same jobs" (seed: u64
     text
   })
 
-  expect jobs_in(pasted.map(line => line[..])) == jobs_in(plain.map(line => line[..]))
+  expect jobs_in(pasted) == jobs_in(plain)
 }
 
 test "every invisible mark is ignored, and no other character is" {

@@ -1,6 +1,6 @@
 import ./samples { catalog_of, job_of }
 
-fn ledger_of(lines: [Str]) -> Ledger {
+fn ledger_of(lines: [Text]) -> Ledger {
   var books = Ledger.new(none)
   for request in job_of(lines).requests { books.request(request) }
   books

@@ -1,6 +1,7 @@
 // Tries made-up tables and jobs against a slow, plain reading of the spec, which shares no code
 // with the program.
 import random
+import ./samples { run_text }
 import ./worlds { Rule, Vehicle, World, lines_starting, make_world, part_count }
 
 // With no kits, each piece can be followed alone. This is none if its trail is in doubt.
@@ -162,7 +163,7 @@ test "the made-up vehicles meet ranges in their own series, in another, and of a
 
 // However this world was written down, the lines that aren't flagged get just what they should.
 fn World.check_what_is_ordered(self, rows: [Text], lines: [Text]) {
-  (plan, text) = worlds.run_text(rows, lines)
+  (plan, text) = run_text(rows, lines)
   filled = plan.filled.map(request => @lines[request.source.line - 2])
   (_, right) = World { ..self, lines: filled }.run()
   expect lines_starting(text, "ORDER") == lines_starting(right, "ORDER")

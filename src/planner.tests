@@ -1,9 +1,9 @@
 import ./samples { catalog_of, job_of }
 
 // Sums up a plan, as in "2 B; A: dead_end at X". The parts in `sold` come in packs of one.
-fn outcome(rows: [Str], sold: Str, lines: [Str]) -> Text {
+fn outcome(rows: [Text], sold: Str, lines: [Text]) -> Text {
   listings = sold.words().map(part => "{part},,,,,1")
-  supplier = catalog_of(rows.map(row => row[..]) + listings.map(row => row[..]))
+  supplier = catalog_of(rows + listings)
   made = plan(supplier, job_of(lines))
   orders = made.orders.sorted_by(order => order.part[..]).map(order => "{order.need} {order.part}")
   flags = made.flags.map(flag => {
@@ -26,7 +26,7 @@ test "a companion comes with each use, from any step, and is itself replaced" {
 }
 
 test "the serial chooses the replacement" {
-  rows: List<Str> = ["A,EARLY,,100,199", "A,LATE,,200,299"]
+  rows: List<Text> = ["A,EARLY,,100,199", "A,LATE,,200,299"]
   expect outcome(rows, "EARLY LATE", [each("serial 100", "serial 199"), "A"]) == "1 EARLY"
   expect outcome(rows, "EARLY LATE", [each("serial 200", "serial 299"), "A"]) == "1 LATE"
   expect outcome(rows, "EARLY LATE", [each("serial 99", "serial 300"), "A"])
@@ -80,7 +80,7 @@ test "a quantity that's too large to count is flagged" {
 }
 
 test "whole sets become kits, and the rest are replaced or ordered singly" {
-  rows: List<Str> = ["A,A2", "A + 2 x B,KIT"]
+  rows: List<Text> = ["A,A2", "A + 2 x B,KIT"]
   expect outcome(rows, "A2 B KIT", ["A", "B", "B"]) == "1 KIT"
   expect outcome(rows, "A2 B KIT", ["3 x A", "5 x B"]) == "1 A2; 1 B; 2 KIT"
   expect outcome(rows, "A2 B KIT", ["A", "B"]) == "1 A2; 1 B"
@@ -92,7 +92,7 @@ test "a kit waits for parts that come from other replacements" {
 }
 
 test "a kit has its own range and companions, and may be replaced in turn" {
-  rows: List<Str> = ["A + B,KIT,ADP,100", "KIT,KIT2"]
+  rows: List<Text> = ["A + B,KIT,ADP,100", "KIT,KIT2"]
   expect outcome(rows, "A B ADP KIT2", ["serial 100", "A", "B"]) == "1 ADP; 1 KIT2"
   expect outcome(rows, "A B ADP KIT2", ["serial 99", "A", "B"]) == "1 A; 1 B"
   expect outcome(rows, "A B ADP KIT2", ["A", "B"]) == "A: needs_serial at A; B: needs_serial at B"
@@ -106,12 +106,12 @@ test "a kit isn't ordered for some of its parts, unless a row says so" {
 }
 
 test "the largest kit goes first" {
-  rows: List<Str> = ["A + B,MINOR", "A + B + C,MAJOR"]
+  rows: List<Text> = ["A + B,MINOR", "A + B + C,MAJOR"]
   expect outcome(rows, "C MINOR MAJOR", ["2 x A", "2 x B", "C"]) == "1 MAJOR; 1 MINOR"
 }
 
 test "kits of one size share a part if there's enough, and are flagged if there isn't" {
-  rows: List<Str> = ["A + RING,KA", "B + RING,KB"]
+  rows: List<Text> = ["A + RING,KA", "B + RING,KB"]
   expect outcome(rows, "A B KA KB", ["A", "B", "2 x RING"]) == "1 KA; 1 KB"
   expect outcome(rows, "A B KA KB", ["A", "B", "RING"])
     == "A: disagreement at A; B: disagreement at B; RING: disagreement at RING"
@@ -135,13 +135,13 @@ test "a line with a doubt of its own doesn't put a kit in doubt for the other li
 }
 
 test "a kit on a circle only flags the jobs that would use it" {
-  rows: List<Str> = ["A + B,KIT", "KIT,A + B"]
+  rows: List<Text> = ["A + B,KIT", "KIT,A + B"]
   expect outcome(rows, "A B", ["A"]) == "1 A"
   expect outcome(rows, "A B", ["KIT"]) == "KIT: circular at KIT"
 }
 
 test "a kit is used before a row that would bring a second of its parts" {
-  rows: List<Str> = ["PUMP,PUMP2,GASKET", "PUMP + GASKET,KIT"]
+  rows: List<Text> = ["PUMP,PUMP2,GASKET", "PUMP + GASKET,KIT"]
   expect outcome(rows, "PUMP2 GASKET KIT", ["PUMP", "GASKET"]) == "1 KIT"
   expect outcome(rows, "PUMP2 GASKET KIT", ["2 x PUMP", "GASKET"]) == "1 GASKET; 1 KIT; 1 PUMP2"
 }
@@ -153,13 +153,13 @@ test "a row isn't skipped because its serial was written so as to look like anot
 }
 
 test "a row whose serial has no separator is flagged, or refused if another row has one" {
-  job: List<Str> = ["serial FJ40-45000", "A", "C"]
+  job: List<Text> = ["serial FJ40-45000", "A", "C"]
   expect outcome(["A,B,,FJ40041200", "C,D"], "A B D", job) == "1 D; A: needs_serial at A"
   expect outcome(["A,B,,FJ40041200", "C,D,,FJ40-1"], "A B D", job) fails catalog.BadTable { .. }
 }
 
 test "a serial that runs its series into its number isn't put in a shorter series" {
-  rows: List<Str> = ["A,TOYOTA,,HJ47-1", "B,HOLDEN,,HJ-1"]
+  rows: List<Text> = ["A,TOYOTA,,HJ47-1", "B,HOLDEN,,HJ-1"]
   expect outcome(rows, "B HOLDEN", [each("serial HJ4712345", "serial hj47"), "B"])
     == "B: needs_serial at B"
   expect outcome(rows, "B HOLDEN", [each("serial HJ-4712345", "serial HJ12345"), "B"]) == "1 HOLDEN"
@@ -167,13 +167,13 @@ test "a serial that runs its series into its number isn't put in a shorter serie
 
 test "a kit waits for its part, even if a larger kit takes the part that gives it" {
   (first, second) = each(("A,A2", "C,B"), ("C,B", "A,A2"))
-  rows: List<Str> = [first, second, "A + B,KIT", "2 x A + 2 x C,BIG"]
+  rows: List<Text> = [first, second, "A + B,KIT", "2 x A + 2 x C,BIG"]
   expect outcome(rows, "A2 KIT BIG", ["A", "C"]) == "1 KIT"
   expect outcome(rows, "A2 KIT BIG", ["3 x A", "3 x C"]) == "1 BIG; 1 KIT"
 }
 
 test "the order of a job's lines doesn't decide which kit has its turn first" {
-  rows: List<Str> = [
+  rows: List<Text> = [
     "A,X + B", "B + F + D,Y", "D + E,C", "D + C,2 x F", "C + A,E", "D,F + Y", "2 x F + D,Y",
     "2 x A + D,X",
   ]

@@ -1,21 +1,16 @@
-import ./samples { catalog_of, job_of }
+import ./samples { run_text }
 import ./shelf { Shelf }
 
-fn text_for(rows: [Str], lines: [Str]) -> Text {
-  supplier = catalog_of(rows)
-  job = job_of(lines)
-  job_text(supplier, job, planner.plan(supplier, job))
-}
-
 test "each order has its quantity, its leftovers and just its own trail" {
-  rows: List<Str> = [
+  rows: List<Text> = [
     "A,B,3 x BOLT,100,199,,,drill the flange",
     "B,C",
     "C,,,,,1,,Pump",
     "BOLT,,,,,5",
     "PIN,,,,,2",
   ]
-  expect text_for(rows, ["job Ute", "serial 150", "2 x a  # front", "BOLT", "2 x PIN"]) == """
+  (_, text) = run_text(rows, ["job Ute", "serial 150", "2 x a  # front", "BOLT", "2 x PIN"])
+  expect text == """
     JOB    Ute, serial 150
     ORDER  2 packs of BOLT  (5 a pack: 7 needed, 3 left over)
              line 3: 2 x a # front
@@ -33,7 +28,8 @@ test "each order has its quantity, its leftovers and just its own trail" {
 }
 
 test "a kit's trail has every line that went into it" {
-  expect text_for(["C,A", "A + 2 x B,KIT", "KIT,,,,,1"], ["4 x B", "2 x C"]) == """
+  (_, text) = run_text(["C,A", "A + 2 x B,KIT", "KIT,,,,,1"], ["4 x B", "2 x C"])
+  expect text == """
     JOB    (no name), serial unknown
     ORDER  2 x KIT
              line 1: 4 x B
@@ -46,8 +42,9 @@ test "a kit's trail has every line that went into it" {
 }
 
 test "each flag keeps the old number, and shows where and why its trail stopped" {
-  rows: List<Str> = ["A,B", "B,C", "C,B", "D,E,,FJ40-1,,,yes"]
-  expect text_for(rows, ["serial 7", "2 x A", "0 x Y", "Z", "D"]) == """
+  rows: List<Text> = ["A,B", "B,C", "C,B", "D,E,,FJ40-1,,,yes"]
+  (_, text) = run_text(rows, ["serial 7", "2 x A", "0 x Y", "Z", "D"])
+  expect text == """
     JOB    (no name), serial 7 (the table has no ranges in its series)
     FLAG   line 2: 2 x A
              1 x A -> 1 x B  (table line 2)
@@ -67,18 +64,21 @@ test "each flag keeps the old number, and shows where and why its trail stopped"
 }
 
 test "a serial that can be read in two ways is shown as it was written" {
-  expect text_for(["A,B,,HJ47-1", "A,C,,{each("HJ", "HQ")}-1"], ["serial hj47012"]).lines()[0]
+  (_, text) = run_text(["A,B,,HJ47-1", "A,C,,{each("HJ", "HQ")}-1"], ["serial hj47012"])
+  expect text.lines()[0]
     == "JOB    (no name), serial HJ47012 (its series may be HJ or HJ47, so put a hyphen after it)"
 }
 
 test "a note or a name can't forge an order or control the terminal" {
-  expect text_for(["A,,,,,1,,\"Seal\nORDER 9 x B\""], ["job \u{1b}[2J", "A"]).lines()[..2]
+  (_, text) = run_text(["A,,,,,1,,\"Seal\nORDER 9 x B\""], ["job \u{1b}[2J", "A"])
+  expect text.lines()[..2]
     == ["JOB    \u{fffd}[2J, serial unknown", "ORDER  1 x A  # Seal ORDER 9 x B"]
 }
 
 test "a serial with no separator may be in a series that the table spells with one" {
   series = each("HZJ 105", "HZJ-105")
-  text = text_for(["A,B,,HZJ-100", "C,B,,{series}-100", "B,,,,,1"], ["serial HZJ10512345", "A"])
+  (_, text) =
+    run_text(["A,B,,HZJ-100", "C,B,,{series}-100", "B,,,,,1"], ["serial HZJ10512345", "A"])
   expect not text.contains("ORDER")
   expect text.contains("(its series may be HZJ or {series}, so put a hyphen after it)")
 }

@@ -1,6 +1,6 @@
 import ./samples { catalog_of }
 
-fn route_from(starts: [PartNumber], rows: [Str]) -> Route {
+fn route_from(starts: [PartNumber], rows: [Text]) -> Route {
   find(catalog_of(rows), Serial { series: "", number: 50 }, starts)
 }
 
@@ -24,7 +24,7 @@ test "rows that compete, or would wait for one another, are grouped" {
 }
 
 test "rows that the job can't use are left out" {
-  rows: List<Str> = ["A,B,,1,49", "A,C,,50", "B,D", "C + Z,K", "A,C,,40,60"]
+  rows: List<Text> = ["A,B,,1,49", "A,C,,50", "B,D", "C + Z,K", "A,C,,40,60"]
   expect route_from(["A"], rows).lines_in_order() == [3]
 }
 

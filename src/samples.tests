@@ -1,28 +1,39 @@
 // Helpers that several modules' tests share.
 import ./catalog { Catalog }
 import ./jobs { Job }
+import ./planner { Plan }
+import ./report
 
 pub const headings = "part,replaced_by,needs,first_serial,last_serial,pack,unsure,note"
 
 // Adds the headings and each row's empty cells at the end. The first row is on line 2.
-pub fn table_text(rows: [Str]) -> Text {
+pub fn table_text(rows: [Text]) -> Text {
   var text = "{headings}\n"
   for row in rows { text.add("{row}{",".repeat(7 - row.count(","))}\n") }
   text
 }
 
-pub fn catalog_of(rows: [Str]) -> Catalog { catalog.parse(table_text(rows)) }
+pub fn catalog_of(rows: [Text]) -> Catalog { catalog.parse(table_text(rows)) }
 
-pub fn jobs_in(lines: [Str]) -> List<Job> {
+pub fn jobs_in(lines: [Text]) -> List<Job> {
   var reader = jobs.Reader.new()
   var found = lines.filter_map(line => reader.add_line(line))
   if reader.finish() is some(last) { found.push(last) }
   found
 }
 
-pub fn job_of(lines: [Str]) -> Job {
+pub fn job_of(lines: [Text]) -> Job {
   [job] = jobs_in(lines) else panic("the lines hold one job")
   job
+}
+
+// Returns the plan for one job, and what's written for it.
+pub fn run_text(rows: [Text], lines: [Text]) -> (Plan, Text) {
+  supplier = catalog_of(rows)
+  job = job_of(lines)
+  plan = planner.plan(supplier, job)
+  text = report.job_text(supplier, job, plan)
+  (plan, text)
 }
 
 // Every way that a line of either list may end.

@@ -1,14 +1,14 @@
 import ./lines { Splitter }
 
-fn relabel(lines: [Str]) -> Relabelled {
+fn relabel(lines: [Text]) -> Relabelled {
   var reader = Reader.new(Map.of_pairs([("OLD", "NEW"), ("OLDER", "NEW")]))
   for line in lines { reader.add_line(line) }
   reader.finish()
 }
 
-fn shelf_of(lines: [Str]) -> Shelf { relabel(lines).shelf }
+fn shelf_of(lines: [Text]) -> Shelf { relabel(lines).shelf }
 
-fn mistakes_in(lines: [Str]) -> List<Text> {
+fn mistakes_in(lines: [Text]) -> List<Text> {
   _ = shelf_of(lines) catch e { return e.mistakes.map(it => "{it.line}: {it.message}") }
   []
 }
@@ -40,7 +40,7 @@ test "a count may reach 2^63 - 1, on one line or several, but not pass it" {
 }
 
 test "a list is written by part number, with each number's first description" {
-  lines: List<Str> = ["B #", "0 x b #bin  #4 ", "B # glovebox", "0 x C # gone", "A#1"]
+  lines: List<Text> = ["B #", "0 x b #bin  #4 ", "B # glovebox", "0 x C # gone", "A#1"]
   expect shelf_of(lines).list_text() == "1 x A#1\n2 x B  # bin  #4\n"
 }
 

@@ -1,6 +1,7 @@
 // Tries made-up jobs that have blank lines and mistyped job lines in them.
 import random { Rng }
-import ./worlds { World, make_world, part_count, run_text }
+import ./samples { run_text }
+import ./worlds { World, make_world, part_count }
 
 const warning = "this may be a mistyped job line, so this job's serial isn't used"
 

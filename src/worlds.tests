@@ -2,8 +2,7 @@
 // and shares no code with what's here.
 import random { Rng }
 import ./planner { Plan }
-import ./report
-import ./samples { catalog_of, job_of }
+import ./samples { run_text }
 
 pub const part_count = 9
 
@@ -206,14 +205,6 @@ pub fn make_job(edit rng: Rng, world: World, name: Str) -> List<Text> {
 }
 
 pub fn World.run(self) -> (Plan, Text) { run_text(@table_rows(), @job_lines()) }
-
-pub fn run_text(rows: [Text], lines: [Text]) -> (Plan, Text) {
-  supplier = catalog_of(rows.map(row => row[..]))
-  job = job_of(lines.map(line => line[..]))
-  plan = planner.plan(supplier, job)
-  text = report.job_text(supplier, job, plan)
-  (plan, text)
-}
 
 pub fn lines_starting(text: Str, word: Str) -> List<Text> {
   text.lines().filter(line => line.starts_with(word)).map(line => "{line}")

@@ -91,7 +91,7 @@ test "an unknown number isn't suspect if it's first, last or after no blank line
 }
 
 test "a serial with no hyphen may be in a series that's three digits longer" with scenarios {
-  rows: List<Str> = ["FP-1,FP-2,,HZJ-100", "OF-1,OF-2,,HZJ105-100", "FP-2,,,,,1", "OF-2,,,,,1"]
+  rows: List<Text> = ["FP-1,FP-2,,HZJ-100", "OF-1,OF-2,,HZJ105-100", "FP-2,,,,,1", "OF-2,,,,,1"]
   input = "job Wagon\nserial HZJ10512345\nFP-1\n"
   stdout = """
     JOB    Wagon, serial HZJ10512345 (its series may be HZJ or HZJ105, so put a hyphen after it)

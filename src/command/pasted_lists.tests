@@ -117,7 +117,7 @@ test "an invisible mark doesn't hide a job line, flag a part or refuse a shelf l
   check_run(early_or_late_table, input, CommandResult { stdout }, shelf_list)
 }
 
-fn any_list(edit rng: Rng, kinds: [Str]) -> Text {
+fn any_list(edit rng: Rng, kinds: [Text]) -> Text {
   List
     .filled_by(rng.below(12), _ => {
       kinds[rng.below(kinds.size)] + line_ends[rng.below(line_ends.size)]

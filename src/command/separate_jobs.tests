@@ -22,14 +22,12 @@ test "each job has its own serial and its own packs" with scenarios {
 test "each job in a list gets just what it would get alone" (seed: u64) with scenarios {
   var rng = random.new(seed)
   world = make_world(edit rng, 3)
-  rows = world.table_rows()
 
   // Some jobs have the same name, and the first may have no job line.
   var list = List.filled_by(2 + rng.below(4), index => make_job(edit rng, world, "Ute {index / 2}"))
   if rng.below(4) == 0 { list[0].remove(0) }
 
-  text = table_text(rows.map(row => row[..]))
-  with_table(text, () => {
+  with_table(table_text(world.table_rows()), () => {
     var stdout = "", lines_before = 0
     for job in list {
       // The blank lines keep the job's line numbers as they are in the list.

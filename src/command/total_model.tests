@@ -82,9 +82,6 @@ test "week after week, the jobs are as they were and the total matches a plain m
     make_world(edit rng, 3)
   }
 
-  rows = world.table_rows()
-  text = table_text(rows.map(row => row[..]))
-
   // The shelf may have old numbers, kits, numbers that the table lacks, and several lines for one.
   var stock = List.filled(part_count, 0), first_list = ""
   for _ in 0..rng.below(12) {
@@ -93,7 +90,7 @@ test "week after week, the jobs are as they were and the total matches a plain m
     first_list.add("{count} x p{part}\n")
   }
 
-  with_table(text, [("week0", first_list)], () => {
+  with_table(table_text(world.table_rows()), [("week0", first_list)], () => {
     for week in 0..3 {
       list = List.filled_by(rng.below(5), _ => make_job(edit rng, world, "Ute"))
       input = list.flat_map(job => job).join("\n")
