@@ -1,5 +1,5 @@
 import random { Rng }
-import ./samples { catalog_of, headings }
+import ./samples { catalog_of, headings, one_of }
 
 fn mistakes_in(text: Str) -> List<Text> {
   _ = parse(text) catch e {
@@ -59,7 +59,7 @@ data End { series: Text, separator: Text, digits: Text }
 
 fn any_end(edit rng: Rng) -> End {
   either_way: List<Text> = ["A", "AB", "F", "2F", "B-J", "HZJ", "HZJ1", "HZJ105"]
-  separator = ["", "", "", "-", " ", "/", " - "][rng.below(7)]
+  separator = one_of(edit rng, ["", "", "", "-", " ", "/", " - "])
   others: List<Text> = if separator == "" {
     ["", "HZJ75", "HZJ80", "B-J42"]
   } else {
@@ -67,8 +67,8 @@ fn any_end(edit rng: Rng) -> End {
   }
 
   series = either_way + others
-  digits = ["0", "5", "05", "0512", "49999", "1050"][rng.below(6)]
-  End { series: series[rng.below(series.size)], separator, digits }
+  digits = one_of(edit rng, ["0", "5", "05", "0512", "49999", "1050"])
+  End { series: one_of(edit rng, series), separator, digits }
 }
 
 fn End.bare_series(self) -> Text { @series.replace(" ", "").replace("-", "").replace("/", "") }
@@ -86,7 +86,7 @@ test "a series with and without a separator is refused, at just the rows without
     ends = List.filled_by(2 + rng.below(5), _ => any_end(edit rng))
     refused = refused_lines(ends.map(end => {
       written = end.series + end.separator + end.digits
-      column = [",", ",,"][rng.below(2)]
+      column = one_of(edit rng, [",", ",,"])
       "OLD,NEW,{column}{if rng.below(2) == 0 { written.lower_ascii() } else { written }}"
     }))
 
@@ -151,14 +151,12 @@ test "any number that the table takes is the same part in a job" (seed: u64) {
     "A", "b", "2", "x", "job", "serial", " ", " ", "\t", "#", "#", ":", "-", "/",
   ]
   for _ in 0..20 {
-    written = List.filled_by(1 + rng.below(6), _ => pieces[rng.below(pieces.size)]).join("")
+    written = List.filled_by(1 + rng.below(6), _ => one_of(edit rng, pieces)).join("")
     supplier = catalog_of(["{written},,,,,1"]) catch _ { continue }
     job = samples.job_of(["1 x {supplier.on_sale.key_at(0)}"])
     expect job.requests.map(request => request.item.part) == supplier.on_sale.keys()
   }
 }
-
-fn one_of(edit rng: Rng, choices: [Text]) -> Text { choices[rng.below(choices.size)] }
 
 // What may stand between two parts in place of a plus: a line break, or any marks between spaces.
 fn any_slip(edit rng: Rng) -> Text {
@@ -167,7 +165,7 @@ fn any_slip(edit rng: Rng) -> Text {
   }
 
   marks = "!\"#$%&'()*,-./:;<=>?@[\\]^_`\{|}~"
-  word = List.filled_by(1 + rng.below(2), _ => "{Char(marks[rng.below(marks.size)])}").join("")
+  word = List.filled_by(1 + rng.below(2), _ => "{Char(one_of(edit rng, marks.bytes))}").join("")
   one_of(edit rng, [" {word} ", "\t{word}  ", " + {word} ", " {word} + ", " + {word} + "])
 }
 
@@ -254,11 +252,12 @@ fn Layout.headings(self, remark: Str) -> Text {
 }
 
 fn words_with_commas(edit rng: Rng) -> Text {
-  "A" + ", B".repeat([0, 1, rng.below(10)][rng.below(3)])
+  counts = [0, 1, rng.below(10)]
+  "A" + ", B".repeat(one_of(edit rng, counts))
 }
 
 fn lines_with_commas(edit rng: Rng, count: Size) -> Text {
-  end = ["\n", "\r\n"][rng.below(2)]
+  end = one_of(edit rng, ["\n", "\r\n"])
   List.filled_by(count, _ => words_with_commas(edit rng)).join(end)
 }
 
@@ -284,7 +283,7 @@ test "whatever its notes hold, a table is refused or has all of its rows" (seed:
     has_odd_heading = rng.below(4) == 0
     var text = layout.headings(if has_odd_heading { any_note(edit rng) } else { "remark" })
     for index in 0..3 {
-      text.add(["\n", "\n", "\r\n", "\r\n", "\n\n", "\r"][rng.below(6)])
+      text.add(one_of(edit rng, ["\n", "\n", "\r\n", "\r\n", "\n\n", "\r"]))
       note = if has_odd_heading { "seal" } else { any_note(edit rng) }
       text.add(layout.row("P{index},NEW,,,,,", note, any_note(edit rng)))
     }
@@ -322,9 +321,9 @@ test "quoted notes with few commas are accepted in any columns, with every row" 
     layout = Layout { note: rng.below(8), remark: rng.below(9) }
     var text = layout.headings("remark")
     for index in 0..3 {
-      text.add(["\n", "\r\n", "\n\n"][rng.below(3)])
-      note = notes[rng.below(notes.size)]
-      text.add(layout.row("P{index},NEW,,,,,", note, notes[rng.below(notes.size)]))
+      text.add(one_of(edit rng, ["\n", "\r\n", "\n\n"]))
+      note = one_of(edit rng, notes)
+      text.add(layout.row("P{index},NEW,,,,,", note, one_of(edit rng, notes)))
     }
 
     supplier = parse(text)

@@ -1,5 +1,5 @@
 import random
-import ./samples { job_of, jobs_in }
+import ./samples { job_of, jobs_in, one_of }
 
 test "a job has a name, a serial and parts" {
   job = job_of(["# Monday", "Job: Ute #2", "SERIAL fj40-7 # on the chassis", "", " 2 x a#1 # seal"])
@@ -60,12 +60,12 @@ test "lists that look the same on a screen are read as the same jobs" (seed: u64
   kinds: List<Text> = ["job Ute 2", "job", "serial FJ40 7", "2 x A 1 # seal", "B", "# Monday", ""]
   spaces: List<Text> = [" ", "\u{a0}", "\u{2003}", "\u{2009}", "\u{202f}", "\u{3000}"]
   unseen: List<Text> = ["\u{feff}", "\u{200b}", "\u{200e}", "\u{2060}"]
-  plain = List.filled_by(8, _ => kinds[rng.below(kinds.size)])
+  plain = List.filled_by(8, _ => one_of(edit rng, kinds))
   pasted = plain.map(line => {
     var text = ""
     for letter in line.chars {
-      if rng.below(4) == 0 { text.add(unseen[rng.below(unseen.size)]) }
-      if letter == ' ' { text.add(spaces[rng.below(spaces.size)]) } else { text.push_char(letter) }
+      if rng.below(4) == 0 { text.add(one_of(edit rng, unseen)) }
+      if letter == ' ' { text.add(one_of(edit rng, spaces)) } else { text.push_char(letter) }
     }
 
     text

@@ -1,7 +1,7 @@
 // Tries made-up tables and jobs against a slow, plain reading of the spec, which shares no code
 // with the program.
 import random
-import ./samples { run_text }
+import ./samples { one_of, run_text }
 import ./worlds { Rule, Vehicle, World, lines_starting, make_world, part_count }
 
 // With no kits, each piece can be followed alone. This is none if its trail is in doubt.
@@ -194,7 +194,7 @@ test "a garbled serial in the table may flag a line, but never changes what it g
     spellings = garbled(world.rules[at].series, rng.below(6))
     var rows = world.table_rows()
     cells = rows[at].split(',').map(cell => "{cell}")
-    written = spellings[rng.below(spellings.size)]
+    written = one_of(edit rng, spellings)
     rows[at] = "{cells[..3].join(",")},{written},,,{cells[6]}"
     world.check_what_is_ordered(rows, world.job_lines()) catch e {
       others = (world.rules[..at] + world.rules[at + 1..]).filter(rule => rule.has_range())
@@ -221,7 +221,7 @@ test "a job's serial with no separator may flag a line, but never changes what i
   ]
   for _ in 0..10 {
     var world = make_world(edit rng, 1)
-    for edit rule in world.rules { rule.series = series[rng.below(series.size)] }
+    for edit rule in world.rules { rule.series = one_of(edit rng, series) }
     known = world.rules.first_where(rule => rule.has_range()) else continue
     vehicle = Vehicle { series: known.series, number: rng.below(6) }
     world.serial = vehicle

@@ -1,8 +1,11 @@
 // Helpers that several modules' tests share.
+import random { Rng }
 import ./catalog { Catalog }
 import ./jobs { Job }
 import ./planner { Plan }
 import ./report
+
+pub fn one_of<T: Copy>(edit rng: Rng, choices: [T]) -> T { choices[rng.below(choices.size)] }
 
 pub const headings = "part,replaced_by,needs,first_serial,last_serial,pack,unsure,note"
 

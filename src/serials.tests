@@ -1,4 +1,5 @@
 import random
+import ./samples { one_of }
 
 test "a serial is a number, with or without a series before it" {
   expect parse("41200") == Serial { series: "", number: 41200 }
@@ -63,7 +64,8 @@ test "a serial reads back as it's written" (text: Text) {
 test "with its hyphen left out, a serial is never ruled out of its own series" (seed: u64) {
   var rng = random.new(seed)
   for _ in 0..20 {
-    letters = List.filled_by(1 + rng.below(8), _ => ["H", "z", "J", "2F"][rng.below(4)]).join("")
+    letters =
+      List.filled_by(1 + rng.below(8), _ => one_of(edit rng, ["H", "z", "J", "2F"])).join("")
     series = letters + List.filled_by(1 + rng.below(9), _ => "{rng.below(10)}").join("")
     number = List.filled_by(1 + rng.below(9), _ => "{rng.below(10)}").join("")
 

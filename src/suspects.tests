@@ -1,6 +1,6 @@
 // Tries made-up jobs that have blank lines and mistyped job lines in them.
 import random { Rng }
-import ./samples { run_text }
+import ./samples { one_of, run_text }
 import ./worlds { World, make_world, part_count }
 
 const warning = "this may be a mistyped job line, so this job's serial isn't used"
@@ -14,7 +14,7 @@ fn make_typed(edit rng: Rng) -> Typed {
   match rng.below(8) {
     0..=2 => :blank
     3 => :comment
-    4 => :typo(typos[rng.below(typos.size)])
+    4 => :typo(one_of(edit rng, typos))
     else => :number(rng.below(part_count))
   }
 }
@@ -65,7 +65,7 @@ test "a suspect line is marked and makes the serial unknown, and no other line d
       expected.insert(flag + 2, "         {warning}")
     }
 
-    var lines = typed.map(line => line.written(["", " \t", "\u{a0}"][rng.below(3)]))
+    var lines = typed.map(line => line.written(one_of(edit rng, ["", " \t", "\u{a0}"])))
     lines.insert(0, serial_line)
     (_, text) = run_text(world.table_rows(), lines)
     expect text.lines().map(line => "{line}") == expected
@@ -81,7 +81,7 @@ test "when a typo joins two vehicles' jobs, what's ordered is right for either" 
 
     var lines = ute.job_lines()
     lines.push("")
-    lines.push(typos[rng.below(typos.size)])
+    lines.push(one_of(edit rng, typos))
     lines.extend(truck.job_lines()[1..])
     (plan, _) = run_text(ute.table_rows(), lines)
     for step in plan.steps { expect not ute.rules[step.row.line - 2].has_range() }

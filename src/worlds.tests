@@ -2,7 +2,7 @@
 // and shares no code with what's here.
 import random { Rng }
 import ./planner { Plan }
-import ./samples { run_text }
+import ./samples { one_of, run_text }
 
 pub const part_count = 9
 
@@ -48,7 +48,7 @@ fn make_rule(edit rng: Rng, most_pieces: Int, series: [Text]) -> Rule {
     takes,
     gives: parts_after(edit rng, highest, gives),
     needs: parts_after(edit rng, highest, needs),
-    series: series[rng.below(series.size)],
+    series: one_of(edit rng, series),
     first: sometimes(edit rng, 3, first),
     last: sometimes(edit rng, 3, last),
     is_unsure: rng.below(15) == 0,
@@ -59,7 +59,7 @@ fn make_vehicle(edit rng: Rng, usual_series: [Text]) -> Vehicle? {
   if rng.below(8) == 0 { return none }
 
   series = if rng.below(5) == 0 { all_series[..] } else { usual_series }
-  Vehicle { series: series[rng.below(series.size)], number: rng.below(6) }
+  Vehicle { series: one_of(edit rng, series), number: rng.below(6) }
 }
 
 fn make_lines(edit rng: Rng) -> List<Line> {
@@ -67,7 +67,7 @@ fn make_lines(edit rng: Rng) -> List<Line> {
 }
 
 pub fn make_world(edit rng: Rng, most_pieces: Int) -> World {
-  series = table_series[rng.below(table_series.size)]
+  series = one_of(edit rng, table_series)
   World {
     rules: List.filled_by(rng.below(9), _ => make_rule(edit rng, most_pieces, series)),
     pack_sizes: List.filled_by(part_count, _ => if rng.below(8) == 0 {
@@ -197,7 +197,7 @@ pub fn make_job(edit rng: Rng, world: World, name: Str) -> List<Text> {
   var lines = world.with_new_job(edit rng).job_lines()
   if lines[0] == "job" { lines.remove(0) }
   if rng.below(3) == 0 {
-    lines.insert(rng.below(lines.size + 1), odd_lines[rng.below(odd_lines.size)])
+    lines.insert(rng.below(lines.size + 1), one_of(edit rng, odd_lines))
   }
 
   lines.insert(0, "job {name}")

@@ -3,7 +3,7 @@ import random { Rng }
 import server/scenarios {
   CommandResult, becomes_true, read_file, run_command, start_command, write_file,
 }
-import ../samples { line_ends, table_text }
+import ../samples { line_ends, one_of, table_text }
 import ./tool { check_run, early_job, early_order, small_table, with_table, workshop_table }
 
 test "no part is lost from a list whose lines end with a CR alone" with scenarios {
@@ -31,13 +31,13 @@ test "no part is lost after a word processor's soft line break" with scenarios {
 test "however lines end or arrive, each job is written when the next starts" (seed: u64)
     with scenarios {
   var rng = random.new(seed)
-  end = line_ends[rng.below(line_ends.size)]
+  end = one_of(edit rng, line_ends)
   kinds: List<Text> = ["serial 99", "A", "2 x B # bolts", "Z", ""]
   with_table(small_table, () => {
     process = start_command("table.csv")
     var so_far = ""
     for _ in 0..3 {
-      lines = List.filled_by(rng.below(5), _ => "{kinds[rng.below(kinds.size)]}\n").join("")
+      lines = List.filled_by(rng.below(5), _ => "{one_of(edit rng, kinds)}\n").join("")
       typed = "{lines}job Next\n".replace("\n", end)
       first = typed.first_bytes(rng.below(typed.size))
       process.type_text(first)
@@ -119,16 +119,14 @@ test "an invisible mark doesn't hide a job line, flag a part or refuse a shelf l
 
 fn any_list(edit rng: Rng, kinds: [Text]) -> Text {
   List
-    .filled_by(rng.below(12), _ => {
-      kinds[rng.below(kinds.size)] + line_ends[rng.below(line_ends.size)]
-    })
+    .filled_by(rng.below(12), _ => { one_of(edit rng, kinds) + one_of(edit rng, line_ends) })
     .join("")
 }
 
 fn any_marks(edit rng: Rng) -> Text {
   var marks = ""
   while rng.below(3) == 0 {
-    (first, last) = samples.invisible_marks[rng.below(samples.invisible_marks.size)]
+    (first, last) = one_of(edit rng, samples.invisible_marks)
     marks.push_char(Char(u32(first + rng.below(last - first + 1))))
   }
 
