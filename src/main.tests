@@ -53,3 +53,21 @@ test "README.md's example gives its orders" with scenarios {
     expect run_command("table.csv jobs.txt").stdout == example_orders
   })
 }
+
+test "a spreadsheet's export and a word processor's job list are read as they are" with scenarios {
+  text = "\u{feff}Note,Price, Part ,Pack,Replaced_By,Needs,First_Serial,Last_Serial,Unsure\r\n"
+    + "\"Bolt, M8\",1.50,bt-8,10,,,,,No\r\n,,,,,,,,\r\n"
+  stdout = """
+    JOB    Ute, serial unknown
+    NEED   12 x BT-8  # Bolt, M8
+             line 2: 12x bt-8
+
+    TOTAL  1 job
+    ORDER  2 packs of BT-8  (10 a pack: 12 needed, 8 left over)  # Bolt, M8
+
+
+    """
+  with_table(text, [("jobs.txt", "Job: Ute\r\u{200e}\n12x bt-8\r\n")], () => {
+    expect run_command("table.csv jobs.txt --total --total") == CommandResult { stdout }
+  })
+}

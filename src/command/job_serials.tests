@@ -104,3 +104,57 @@ test "a serial with no hyphen may be in a series that's three digits longer" wit
   stderr = "renumber: 1 line flagged\n"
   check_run(table_text(rows), input, CommandResult { exit_code: 1, stdout, stderr })
 }
+
+test "a serial has to be in the range, in a known series and first in its job" with scenarios {
+  text = table_text(["W-1,W-2,,FJ40-100,FJ40-199", "W-2,,,,,1"])
+  input = "job Last\nserial fj40 000199\nW-1\njob Past\nserial FJ40-200\nW-1\n"
+    + "job Other\nserial HJ47-150\nW-1\njob Late\nW-1\nserial FJ40-150\n"
+  stdout = """
+    JOB    Last, serial FJ40-199
+    ORDER  1 x W-2
+             line 3: W-1
+             1 x W-1 -> 1 x W-2  (table line 2, serials FJ40-100 to FJ40-199)
+
+    JOB    Past, serial FJ40-200
+    FLAG   line 6: W-1
+             W-1 isn't on sale, and is only replaced for other serials:
+               1 x W-1 -> 1 x W-2  (table line 2, serials FJ40-100 to FJ40-199)
+
+    JOB    Other, serial HJ47-150 (the table has no ranges in its series)
+    FLAG   line 9: W-1
+             W-1 is replaced for some serials, and this job's is missing or written another way:
+               1 x W-1 -> 1 x W-2  (table line 2, serials FJ40-100 to FJ40-199)
+
+    JOB    Late, serial unknown
+    FLAG   line 11: W-1
+             W-1 is replaced for some serials, and this job's is missing or written another way:
+               1 x W-1 -> 1 x W-2  (table line 2, serials FJ40-100 to FJ40-199)
+    FLAG   line 12: serial FJ40-150
+             a serial has to come straight after its job line, so this job's isn't used
+
+
+    """
+  stderr = "renumber: 4 lines flagged\n"
+  check_run(text, input, CommandResult { exit_code: 1, stdout, stderr })
+}
+
+// README.md gives this among its limits.
+test "a range's end of HZJ105 is read as number 105 of the series HZJ" with scenarios {
+  text = table_text(["OF-1,OF-2,,HZJ105-100", "W-1,W-2,,HZJ105", "W-2,,,,,1"])
+  input = "job Ute\nserial HZJ-500\nW-1\njob Wagon\nserial HZJ105-500\nW-1\n"
+  stdout = """
+    JOB    Ute, serial HZJ-500
+    ORDER  1 x W-2
+             line 3: W-1
+             1 x W-1 -> 1 x W-2  (table line 3, serials from HZJ-105)
+
+    JOB    Wagon, serial HZJ105-500
+    FLAG   line 6: W-1
+             W-1 is replaced for some serials, and this job's is missing or written another way:
+               1 x W-1 -> 1 x W-2  (table line 3, serials from HZJ-105)
+
+
+    """
+  stderr = "renumber: 1 line flagged\n"
+  check_run(text, input, CommandResult { exit_code: 1, stdout, stderr })
+}

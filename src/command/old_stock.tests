@@ -177,3 +177,28 @@ test "a job gets no stock by way of a row that's unsure, or for other serials" w
     expect read_file("next.txt") == "3 x A\n"
   })
 }
+
+test "stock stops before a change that's only for some serials" with scenarios {
+  text = table_text(["A,B", "B,C,,100", "B,,,,,1", "C,,,,,1"])
+  input = "job Early\nserial 99\nA\njob Late\nserial 100\nA\n"
+  stdout = """
+    JOB    Early, serial 99
+    NEED   1 x B
+             line 3: A
+             1 x A -> 1 x B  (table line 2)
+
+    JOB    Late, serial 100
+    NEED   1 x C
+             line 6: A
+             1 x A -> 1 x B  (table line 2)
+             1 x B -> 1 x C  (table line 3, serials from 100)
+
+    TOTAL  2 jobs
+    LABEL  3 x A as B
+    SHELF  1 x B  (2 left)
+    ORDER  1 x C
+
+
+    """
+  check_run(text, input, CommandResult { stdout }, shelf_list: "3 x A\n")
+}

@@ -28,6 +28,12 @@ test "a note's second line may have six commas, but not seven" with scenarios {
   check_run("{headings}\nHA-7,,,,,1,,\"Hose, fits:\n{models}\"\n", "job Ute\nHA-7\n", expected)
 }
 
+test "a table that spells a series in two ways is refused" with scenarios {
+  text = table_text(["A,B,,FJ40-100", "C,B,,FJ-40-100", "B,,,,,1"])
+  stderr = "renumber: table line 3: an earlier row spells the series FJ-40 as FJ40\n"
+  check_run(text, "job Ute\nB\n", CommandResult { exit_code: 2, stderr })
+}
+
 test "a range that has lost its hyphen doesn't get an HZJ an HZJ105's part" with scenarios {
   (text, line, series) = each(
     (
