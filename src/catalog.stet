@@ -1,5 +1,6 @@
 // The supplier's table: which numbers are on sale, and what replaces the old ones.
 import csv
+import ./mistakes { BadFile, Mistake }
 import ./parts { Bundle, PartNumber, Quantity }
 import ./separators
 import ./serials { Range, Serial, is_outside, is_within }
@@ -106,9 +107,6 @@ pub spec fn confirms(other: Row, row: Row, serial: Serial?) -> Bool {
     and is_within(serial, other.serials)
     and not other.is_unsure
 }
-
-pub data Mistake { line: Int, message: Text }
-pub data BadTable { mistakes: List<Mistake> }
 
 // All of them have to be there, or a misspelled heading would drop every adapter or serial range.
 const columns: List<Text> = [
@@ -325,12 +323,12 @@ pub fn parse(text: Str) -> Catalog {
   var catalog = Catalog {}, mistakes = List<Mistake>(), survey = separators.Survey.new()
   {
     var row = csv.named_reader(text, ',')
-    if hides_rows(row.names) { fail BadTable { mistakes: [stray_quote(row)] } }
+    if hides_rows(row.names) { fail BadFile { mistakes: [stray_quote(row)] } }
 
     row.rename_columns(name => name.trim().lower_ascii())
     missing = columns.filter(name => not row.names.has(name))
     if not missing.is_empty() {
-      fail BadTable { mistakes: [mistake(row, "the headings lack {missing.join(", ")}")] }
+      fail BadFile { mistakes: [mistake(row, "the headings lack {missing.join(", ")}")] }
     }
 
     while row.next() {
@@ -345,7 +343,7 @@ pub fn parse(text: Str) -> Catalog {
   mistakes += survey.mistakes()
   mistakes.sort_by(found => found.line)
   mistakes.dedup_by(found => found.line)
-  if not mistakes.is_empty() { fail BadTable { mistakes } }
+  if not mistakes.is_empty() { fail BadFile { mistakes } }
 
   catalog
 }

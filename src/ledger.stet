@@ -3,14 +3,11 @@
 import ./catalog { Catalog, Listing, Replacement, Row, is_circle }
 import ./jobs { Request }
 import ./packs { Packing }
-import ./parts { PartNumber, Quantity, amount }
+import ./parts { PartNumber, Quantity, TooMany, amount }
 import ./serials { Serial, is_within }
 
 // A replacement, made `times` over.
 pub data Step { row: Row, times: Quantity }
-
-// The failure for a quantity that doesn't fit in an Int.
-pub data TooMany { part: PartNumber }
 
 pub spec fn requested(requests: [Request], part: Str) -> Int {
   requests.sum(request => if request.item.part == part { Int(request.item.quantity) } else { 0 })

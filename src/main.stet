@@ -6,6 +6,7 @@ import ./catalog { Catalog }
 import ./changes
 import ./jobs { Job }
 import ./lines { Splitter }
+import ./mistakes { BadFile }
 import ./planner
 import ./report
 import ./shelf { Relabelled, Shelf }
@@ -39,17 +40,18 @@ claim never uses files except [files.read, io.save_new]
 claim before io.save_new(_, _, _) { write_total returned _ }
 
 type Failure =
-  | bad_table(List<catalog.Mistake>)
-  | bad_shelf(List<catalog.Mistake>)
-  | read_failed(Text)
-  | refused(Text)
-  | write_failed(Text)
+  | refused(messages: List<Text>)  // for what it was given, or couldn't read
+  | write_failed(message: Text)
+
+fn refusal_for(file_kind: Str, bad: BadFile) -> Failure {
+  :refused(bad.mistakes.map(mistake => "{file_kind} line {mistake.line}: {mistake.message}"))
+}
 
 fn read_table(file: cli.File) -> Catalog {
-  bytes = io.reader(file.path()).read_all() catch e { fail Failure.read_failed("{e}") }
+  bytes = io.reader(file.path()).read_all() catch e { fail Failure.refused(["{e}"]) }
 
   // A stray byte in a note does no harm, and one in a number is refused with its row.
-  catalog.parse(bytes.utf8_lossy()) catch e { fail Failure.bad_table(e.mistakes) }
+  catalog.parse(bytes.utf8_lossy()) catch e { fail refusal_for("table", e) }
 }
 
 fn for_each_line<E>(path: Path?, handle: fn([u8]) fails E) {
@@ -65,10 +67,10 @@ fn read_shelf(supplier: Catalog, file: cli.File) -> Relabelled {
 
   var reader = shelf.Reader.new(changes.new_numbers(supplier))
   for_each_line(file.path(), line => reader.add_line(line)) catch e {
-    fail Failure.read_failed("{e}")
+    fail Failure.refused(["{e}"])
   }
 
-  reader.finish() catch e { fail Failure.bad_shelf(e.mistakes) }
+  reader.finish() catch e { fail refusal_for("shelf", e) }
 }
 
 fn write_output(text: Str) {
@@ -88,7 +90,7 @@ fn write_total(supplier: Catalog, total: Totals, stock: Relabelled, flagged: Int
   claim if succeeds { io.write_stdout returned _ }
 
   settled = total.settle(supplier, stock.shelf) catch e {
-    fail Failure.refused("there's no total, since the jobs need more than 2^63 - 1 of {e.part}")
+    fail Failure.refused(["there's no total, since the jobs need more than 2^63 - 1 of {e.part}"])
   }
 
   write_output(report.total_text(total.jobs, flagged, stock.labels, settled))
@@ -98,7 +100,7 @@ fn write_total(supplier: Catalog, total: Totals, stock: Relabelled, flagged: Int
 fn check_name_is_free(file: cli.File) {
   // A name that can't be looked up is left for the save to report, which never replaces a file.
   is_taken = io.exists(file.path()) catch _ { false }
-  if is_taken { fail Failure.refused("{io.error(file.path(), :exists)}") }
+  if is_taken { fail Failure.refused(["{io.error(file.path(), :exists)}"]) }
 }
 
 fn save_shelf(file: cli.File, new_shelf: Shelf) {
@@ -118,7 +120,7 @@ fn run(options: Options) -> Int {
   for_each_line(options.jobs?.path(), line => {
     if reader.add_line(line) is some(job) { flagged += write_job(supplier, job, edit total) }
   }) catch io.Error(e) {
-    fail Failure.read_failed("{e}")
+    fail Failure.refused(["{e}"])
   }
 
   if reader.finish() is some(job) { flagged += write_job(supplier, job, edit total) }
@@ -130,30 +132,25 @@ fn run(options: Options) -> Int {
   flagged
 }
 
-fn complain(exit_code: u8, message: Str) -> u8 {
-  io.report(exit_code, "renumber: {system.unquoted_line(message)}")
-}
-
-fn list_mistakes(input: Str, mistakes: [catalog.Mistake]) -> u8 {
-  for mistake in mistakes {
-    _ = complain(2, "{input} line {mistake.line}: {mistake.message}")
+fn complain(exit_code: u8, messages: [Text]) -> u8 {
+  for message in messages {
+    _ = io.report(exit_code, "renumber: {system.unquoted_line(message)}")
   }
 
-  2
+  exit_code
 }
 
 fn main() -> u8 {
+  // Without `reject_repeats`, a second --shelf would replace the first and drop its stock.
   options = cli.read<Options>("renumber", reject_repeats: true) catch e { return cli.report(e) }
   flagged = run(options) catch failure {
     return match failure {
-      :bad_table(mistakes) => list_mistakes("table", mistakes)
-      :bad_shelf(mistakes) => list_mistakes("shelf", mistakes)
-      :read_failed(message) | :refused(message) => complain(2, message)
-      :write_failed(message) => complain(3, message)
+      :refused(messages) => complain(2, messages)
+      :write_failed(message) => complain(3, [message])
     }
   }
 
   if flagged == 0 { return 0 }
 
-  complain(1, "{flagged.with_noun("line")} flagged")
+  complain(1, ["{flagged.with_noun("line")} flagged"])
 }

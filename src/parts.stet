@@ -10,6 +10,9 @@ pub data Item { part: PartNumber, quantity: Quantity }
 pub type Count = Int where it >= 0
 pub data Stock { part: PartNumber, count: Count }
 
+// The failure for more pieces of a part than fit in an Int, in a job, a total or on the shelf.
+pub data TooMany { part: PartNumber }
+
 // Parts that go together, as in "A + 2 x B".
 pub type Bundle = Map<PartNumber, Quantity>
 

@@ -1,3 +1,4 @@
+import ./mistakes { BadFile }
 import ./samples { catalog_of, job_of }
 
 // Sums up a plan, as in "2 B; A: dead_end at X". The parts in `sold` come in packs of one.
@@ -155,7 +156,7 @@ test "a row isn't skipped because its serial was written so as to look like anot
 test "a row whose serial has no separator is flagged, or refused if another row has one" {
   job: List<Text> = ["serial FJ40-45000", "A", "C"]
   expect outcome(["A,B,,FJ40041200", "C,D"], "A B D", job) == "1 D; A: needs_serial at A"
-  expect outcome(["A,B,,FJ40041200", "C,D,,FJ40-1"], "A B D", job) fails catalog.BadTable { .. }
+  expect outcome(["A,B,,FJ40041200", "C,D,,FJ40-1"], "A B D", job) fails BadFile { .. }
 }
 
 test "a serial that runs its series into its number isn't put in a shorter series" {

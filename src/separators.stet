@@ -1,6 +1,6 @@
 // Finds the serials in a table that may have lost the separator after their series. HZJ10549999 is
 // read as an HZJ, so a row that was meant for an HZJ105 would be used for the wrong model.
-import ./catalog { Mistake }
+import ./mistakes { Mistake }
 import ./serials { without_separators }
 
 data Unbroken { line: Int, text: Text }

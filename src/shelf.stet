@@ -1,9 +1,8 @@
 // What's on the shelf, and the list that says so.
-import ./catalog { Mistake }
 import ./changes { NewNumbers }
 import ./jobs
-import ./ledger { TooMany }
-import ./parts { Count, PartNumber, Stock }
+import ./mistakes { BadFile, Mistake }
+import ./parts { Count, PartNumber, Stock, TooMany }
 
 pub data Shelf {
   counts: Map<PartNumber, Count> = Map(),
@@ -49,8 +48,6 @@ spec fn labelled_from(labels: Map<PartNumber, Label>, part: Str) -> Int {
 spec fn labelled_as(labels: Map<PartNumber, Label>, part: Str) -> Int {
   labels.values().sum(label => if label.new_number == part { Int(label.count) } else { 0 })
 }
-
-pub data BadShelf { mistakes: List<Mistake> }
 
 pub fn Shelf.count(self, part: Str) -> Count {
   claim result == if @counts.has(part) { @counts[part] } else { 0 }
@@ -124,7 +121,7 @@ pub fn Reader.add_line(edit self, bytes: [u8]) {
 
 // Fails with every mistake in the list.
 pub fn Reader.finish(take self) -> Relabelled {
-  if not @mistakes.is_empty() { fail BadShelf { mistakes: @mistakes } }
+  if not @mistakes.is_empty() { fail BadFile { mistakes: @mistakes } }
 
   @stock
 }

@@ -1,8 +1,8 @@
 // Adds up what the jobs need, and makes one order for them all, less what's on the shelf.
 import ./catalog { Catalog, Listing }
-import ./ledger { Order, TooMany, supplied }
+import ./ledger { Order, supplied }
 import ./packs
-import ./parts { Count, PartNumber, Quantity }
+import ./parts { Count, PartNumber, Quantity, TooMany }
 import ./shelf { Shelf }
 
 // It has one entry for each part, however many jobs there are. A total may pass 2^63 - 1 here, so
