@@ -1,4 +1,5 @@
 // Splits a job list into jobs, a line at a time.
+import ./lines { Line, after_keyword }
 import ./parts { Item }
 import ./serials { Serial }
 
@@ -20,56 +21,9 @@ spec fn keeps_lines(job: Job, before: Job) -> Bool {
     and job.requests[..before.requests.size] == before.requests
 }
 
-pub type Reader { job: Job? = none, line: Int = 0, follows_blank: Bool = false }
+pub type Reader { job: Job? = none, line_number: Int = 0, follows_blank: Bool = false }
 
 pub fn Reader.new() -> Reader { Reader {} }
-
-// A soft hyphen isn't among these, since it may stand for a real one.
-table is_invisible(letter: Char) -> Bool {
-  '\u{34f}'                 => true  // grapheme joiner
-  '\u{61c}'                 => true  // Arabic letter mark
-  '\u{180b}'..='\u{180f}'   => true  // Mongolian variation selectors and vowel separator
-  '\u{200b}'..='\u{200f}'   => true  // zero-width space, joiners and direction marks
-  '\u{202a}'..='\u{202e}'   => true  // direction embeddings and overrides
-  '\u{2060}'..='\u{206f}'   => true  // word joiner, invisible operators and direction isolates
-  '\u{fe00}'..='\u{fe0f}'   => true  // variation selectors
-  '\u{feff}'                => true  // byte-order mark
-  '\u{e0000}'..='\u{e0fff}' => true  // tags, and more variation selectors
-  else                      => false
-}
-
-// Returns a line as it looks on a screen. A no-break space, or the byte-order mark of a second
-// file, would otherwise hide a job line, and that job would get the serial of the one before.
-pub fn as_seen(take line: Text) -> Text {
-  if line.is_ascii() { return line }
-
-  var seen = ""
-  for letter in line.chars {
-    if is_invisible(letter) { continue }
-    seen.push_char(if letter.is_space() { ' ' } else { letter })
-  }
-
-  seen
-}
-
-// A # inside a word belongs to the part number.
-pub fn without_comment(text: Str) -> Str {
-  for at, byte in text.bytes {
-    if byte == '#' and (at == 0 or text[at - 1].is_space()) { return text[..at].trim() }
-  }
-
-  text
-}
-
-// Returns the rest of a line such as "job Ute" or "Job: Ute".
-pub fn after_keyword(text: Str, keyword: Str) -> Str? {
-  from text
-
-  if not text.first_bytes(keyword.size).equals_no_case_ascii(keyword) { return none }
-  rest = text[keyword.size..]
-  if rest.get(0) is some(next) and next != ':' and not next.is_space() { return none }
-  rest.trim().trim_prefix(":").trim()
-}
 
 fn Job.refuse(edit self, take source: Source, reason: Str) {
   @unreadable.push(Unreadable { source, reason })
@@ -110,16 +64,16 @@ pub fn Reader.add_line(edit self, bytes: [u8]) -> Job? {
     @job is some(after) and keeps_lines(after, before)
   }
 
-  @line += 1
-  whole = as_seen(bytes.utf8_lossy())
-  if whole.is_blank() { @follows_blank = true }
-  text = without_comment(whole.trim())
+  @line_number += 1
+  line = Line.new(bytes)
+  if line.whole().is_blank() { @follows_blank = true }
+  text = line.without_comment()
   if text.is_empty() { return none }
 
   follows_blank = replace(edit @follows_blank, false)
-  if after_keyword(whole.trim(), "job") is some(name) { return replace(edit @job, Job { name }) }
+  if after_keyword(line.whole(), "job") is some(name) { return replace(edit @job, Job { name }) }
 
-  source = Source { line: @line, text: whole.trim(), follows_blank }
+  source = Source { line: @line_number, text: line.whole(), follows_blank }
   var job = @job.take() else Job {}
   if after_keyword(text, "serial") is some(serial) {
     job.add_serial(source, serial)

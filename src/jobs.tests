@@ -74,14 +74,6 @@ test "lists that look the same on a screen are read as the same jobs" (seed: u64
   expect jobs_in(pasted) == jobs_in(plain)
 }
 
-test "every invisible mark is ignored, and no other character is" {
-  for code in 0..=0x10ffff {
-    letter = Char.of(u32(code)) else continue
-    expect as_seen("{letter}").is_empty()
-      == samples.invisible_marks.any(((first, last)) => first <= code <= last)
-  }
-}
-
 test "a soft hyphen may stand for a real one, so its line is unreadable" {
   expect job_of([each("BT\u{ad}8", "serial FJ40\u{ad}100")]).unreadable.size == 1
 }

@@ -1,3 +1,5 @@
+import ./samples
+
 fn split(text: Str) -> List<Text> {
   var splitter = Splitter.new(), found = List<Text>()
   splitter.add(text, line => found.push(line.utf8_lossy()))
@@ -40,4 +42,23 @@ test "an invisible mark among line ends adds no line and takes none away" {
   for text in texts {
     expect split(text).map(line => line.replace(mark, "")) == split(text.replace(mark, ""))
   }
+}
+
+test "every invisible mark is ignored, and no other character is" {
+  for code in 0..=0x10ffff {
+    letter = Char.of(u32(code)) else continue
+    expect as_seen("{letter}").is_empty()
+      == samples.invisible_marks.any(((first, last)) => first <= code <= last)
+  }
+}
+
+test "a description starts at the first # that begins a word" {
+  (written, before, description) = each(
+    (" 2 x A#1\u{a0}# bin #4 ", "2 x A#1", "bin #4"),
+    ("\u{feff}#shed", "", "shed"),
+    ("A #", "A", ""),
+    ("A#", "A#", ""),
+  )
+  line = Line.new(written)
+  expect line.without_comment() == before and line.description() == description
 }

@@ -1,6 +1,6 @@
 // What's on the shelf, and the list that says so.
 import ./changes { NewNumbers }
-import ./jobs
+import ./lines { Line, after_keyword }
 import ./mistakes { BadFile, Mistake }
 import ./parts { Count, PartNumber, Stock, TooMany }
 
@@ -90,31 +90,32 @@ fn Relabelled.add(edit self, stock: Stock, description: Str) {
   }
 }
 
-pub type Reader { stock: Relabelled, line: Int = 0, mistakes: List<Mistake> = [] }
+pub type Reader { stock: Relabelled, line_number: Int = 0, mistakes: List<Mistake> = [] }
 
 pub fn Reader.new(take new_numbers: NewNumbers) -> Reader {
   Reader { stock: Relabelled { new_numbers } }
 }
 
-fn Reader.refuse(edit self, message: Str) { @mistakes.push(Mistake { line: @line, message }) }
+fn Reader.refuse(edit self, message: Str) {
+  @mistakes.push(Mistake { line: @line_number, message })
+}
 
 pub fn Reader.add_line(edit self, bytes: [u8]) {
-  @line += 1
-  whole = jobs.as_seen(bytes.utf8_lossy())
-  text = jobs.without_comment(whole.trim())
+  @line_number += 1
+  line = Line.new(bytes)
+  text = line.without_comment()
   if text.is_empty() { return }
 
   // These would pass for part numbers, and a job list given by mistake would then be taken as
   // stock.
   for keyword in ["job", "serial"] {
-    if jobs.after_keyword(text, keyword) is not none {
+    if after_keyword(text, keyword) is not none {
       return @refuse("a shelf list can't have a {keyword} line")
     }
   }
 
   stock = parts.parse_stock(text) catch e { return @refuse(e.message) }
-  description = whole.trim()[text.size..].trim().trim_prefix("#").trim()
-  @stock.add(stock, description) catch e {
+  @stock.add(stock, line.description()) catch e {
     @refuse("the lines for {e.part} add up to more than 2^63 - 1")
   }
 }
