@@ -32,6 +32,11 @@ pub fn parse_quantity(text: Str) -> Quantity {
   Quantity.of(number) else fail ItemProblem.bad_quantity
 }
 
+fn parse_count(text: Str) -> Count {
+  number = text.parse_digits(10) else fail ItemProblem.bad_count
+  Count.of(number) else fail ItemProblem.bad_count
+}
+
 // Commas and semicolons are refused so that a list of parts is never taken for one number.
 fn join_number(words: [Str]) -> PartNumber {
   number = words.join(" ")
@@ -57,21 +62,25 @@ fn split_count(words: [Str]) -> (Str, [Str]) {
   ("1", words)
 }
 
-// Reads "AB-123", "2 x AB-123" or "2x AB-123".
-pub fn parse_item(text: Str) -> Item {
+// Reads "AB-123", "2 x AB-123" or "2x AB-123". `read_count` decides which counts are allowed.
+fn parse_counted<N: Plain>(
+  text: Str,
+  read_count: fn(Str) -> N fails ItemProblem,
+) -> (N, PartNumber) {
   upper = text.upper_ascii()
   words = upper.words().list()
   (digits, number) = split_count(words)
-  Item { quantity: parse_quantity(digits), part: join_number(number) }
+  (read_count(digits), join_number(number))
 }
 
-// Reads the same forms, and "0 x AB-123" too.
+pub fn parse_item(text: Str) -> Item {
+  (quantity, part) = parse_counted(text, parse_quantity)
+  Item { part, quantity }
+}
+
 pub fn parse_stock(text: Str) -> Stock {
-  upper = text.upper_ascii()
-  words = upper.words().list()
-  (digits, number) = split_count(words)
-  count = digits.parse_digits(10) else fail ItemProblem.bad_count
-  Stock { count: Count.of(count) else fail ItemProblem.bad_count, part: join_number(number) }
+  (count, part) = parse_counted(text, parse_count)
+  Stock { part, count }
 }
 
 // These would pass for spaces. No number can have any of the other line ends.
