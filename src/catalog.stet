@@ -4,6 +4,7 @@ import ./mistakes { BadFile, Mistake }
 import ./parts { Bundle, PartNumber, Quantity }
 import ./separators
 import ./serials { Range, Serial, is_outside, is_within }
+import ./stray_quotes
 
 // A row that replaces parts. It's a kit if it takes more than one piece.
 pub data Replacement {
@@ -270,42 +271,12 @@ fn Catalog.add_listing(edit self, row: csv.Reader) {
   }
 }
 
-const line_ends = ascii_set("\r\n")
-
-fn commas_by_line(text: Str) -> List<Int> {
-  text.split_in(line_ends).map(line => Int(line.count(",")))
-}
-
-// Whether a line of this cell has room for the end of its row, and its last for the start of
-// another.
-fn may_be_left_open(text: Str, cells_before: Int, cells_after: Int) -> Bool {
-  commas = commas_by_line(text)
-  last = commas.size - 1
-  commas[last] >= cells_before and commas[..last].any(count => count >= cells_after)
-}
-
-// Two stray quotes, such as ditto marks, make one cell of all that's between them. Each of the rows
-// that they join still has its own commas.
-fn hides_rows(cells: [Text]) -> Bool {
-  if cells.all(text => text.find_in(line_ends) is none) { return false }
-
-  needed = cells.size - 1
-  if commas_by_line(cells.join(",")).count(commas => commas >= needed) >= 2 { return true }
-
-  // That misses a row whose own commas are split between lines, by a note in a middle column.
-  for column, text in cells {
-    if may_be_left_open(text, column, needed - column) { return true }
-  }
-
-  false
-}
-
 fn stray_quote(row: csv.Reader) -> Mistake {
   mistake(row, "a quote here isn't closed until a later row, which would be lost")
 }
 
 fn Catalog.add_row(edit self, row: csv.Reader) {
-  if hides_rows(row.row) { fail stray_quote(row) }
+  if stray_quotes.hides_rows(row.row) { fail stray_quote(row) }
   if row.row.all(text => text.is_blank()) { return }
   if cell(row, "part").is_empty() { fail mistake(row, "part is empty") }
   if cell(row, "replaced_by").is_empty() {
@@ -323,7 +294,7 @@ pub fn parse(text: Str) -> Catalog {
   var catalog = Catalog {}, mistakes = List<Mistake>(), survey = separators.Survey.new()
   {
     var row = csv.named_reader(text, ',')
-    if hides_rows(row.names) { fail BadFile { mistakes: [stray_quote(row)] } }
+    if stray_quotes.hides_rows(row.names) { fail BadFile { mistakes: [stray_quote(row)] } }
 
     row.rename_columns(name => name.trim().lower_ascii())
     missing = columns.filter(name => not row.names.has(name))

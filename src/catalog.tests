@@ -1,15 +1,7 @@
 import random { Rng }
-import ./samples { catalog_of, headings, one_of }
+import ./samples { catalog_of, headings, one_of, table_mistakes, table_text }
 
-fn mistakes_in(text: Str) -> List<Text> {
-  _ = parse(text) catch e {
-    return e.mistakes.map(found => "{found.line}: {found.message}")
-  }
-
-  []
-}
-
-fn mistake_in_row(row: Str) -> Text { mistakes_in(samples.table_text([row])).join("\n") }
+fn mistake_in_row(row: Str) -> Text { table_mistakes(table_text([row])).join("\n") }
 
 test "a row replaces parts or puts one on sale" {
   supplier = catalog_of(["a + 2 x B,K + L,ADP,100,199,,yes,Seal kit", "k,,,,,10,,Seals"])
@@ -45,7 +37,7 @@ test "the table can place only the series that it mentions" {
 
 test "a series is spelled one way" {
   other = each("FJ-40", "FJ 40", "FJ/40")
-  expect mistakes_in(samples.table_text(["A,B,,fj40 100", "C,D,,FJ40/7", "E,F,,,{other}-9"]))
+  expect table_mistakes(table_text(["A,B,,fj40 100", "C,D,,FJ40/7", "E,F,,,{other}-9"]))
     == ["4: an earlier row spells the series {other} as FJ40"]
 }
 
@@ -129,7 +121,7 @@ test "a row that could be misread is refused" {
 }
 
 test "every mistake is reported" {
-  expect mistakes_in("{headings}\nA,,,,,5,,\nA,,,,,5,,\na,,,,,6,,\n,B,,,,,,\nC,D\n") == [
+  expect table_mistakes("{headings}\nA,,,,,5,,\nA,,,,,5,,\na,,,,,6,,\n,B,,,,,,\nC,D\n") == [
     "4: line 2 gives this part another pack size",
     "5: part is empty",
     "6: {csv.ErrorKind.wrong_cell_count.message()}",
@@ -137,8 +129,8 @@ test "every mistake is reported" {
 }
 
 test "a missing or misspelled heading is refused" {
-  expect mistakes_in(headings.replace("needs", "need")) == ["1: the headings lack needs"]
-  expect mistakes_in("").size == 1
+  expect table_mistakes(headings.replace("needs", "need")) == ["1: the headings lack needs"]
+  expect table_mistakes("").size == 1
 }
 
 test "a number that a job would cut short at its # is refused" {
@@ -195,7 +187,7 @@ test "a cell has just the parts that were meant, or is refused for a slip betwee
     cells[column] = "\"{cell.replace("\"", "\"\"")}{one_of(edit rng, gaps)}\""
     text = "{headings}\n{cells.join(",")},,,,,\n"
     if has_slip {
-      expect mistakes_in(text) is [found] and found.starts_with("2: {columns[column]}: ")
+      expect table_mistakes(text) is [found] and found.starts_with("2: {columns[column]}: ")
     } else {
       supplier = parse(text)
       row = supplier.rows_replacing(supplier.old_numbers()[0])[0]
@@ -207,126 +199,4 @@ test "a cell has just the parts that were meant, or is refused for a slip betwee
 test "a slip is also refused in a row with a pack, or between a quantity and its number" {
   expect refused_lines([each("C / D,,,,,1", "\"C\nD\",,,,,1", "A,\"2 x\nB\"", "A,B,\"2\nx C\"")])
     == [2]
-}
-
-const lost_row = "a quote here isn't closed until a later row, which would be lost"
-
-test "ditto marks don't hide the row between them" {
-  expect mistakes_in(samples.table_text(["X,B,,,,,,\"", "A,B,,,,,,\"", "A,,,,,1"]))
-    == ["2: {lost_row}"]
-}
-
-test "a stray quote in the headings doesn't hide the first row" {
-  expect mistakes_in("{headings},{each("\"", "\"remark")}\nA,B,,,,,,,5/8\"\nA,,,,,1,,,\n")
-    == ["1: {lost_row}"]
-}
-
-test "stray quotes don't hide a row after a CR alone" {
-  expect mistakes_in("{headings}\nA,,,,,1,,\"Hose\rA,B,,,,,,5/8\"\n") == ["2: {lost_row}"]
-}
-
-test "stray quotes don't hide a row when another cell has several lines" {
-  note = each("\"Hose", "\"Hose, heater")
-  expect mistakes_in("{headings},remark\nA,,,,,1,,\"Two\nlines\",{note}\nA,B,,,,,,,5/8\"\n")
-    == ["2: {lost_row}"]
-}
-
-test "a note of two lines that's left open doesn't hide a row, with a column after it" {
-  text = "{headings},price\nA,,,,,1,,\"Hose\nheater,4.50\nA,B,,,,,,5/8\",9.00\n"
-  expect mistakes_in(text) == ["2: {lost_row}"]
-  expect mistakes_in(text.replace("heater", "heater\"").replace("5/8\"", "")).is_empty()
-}
-
-// Where a table has its note, and then its remark, among the other columns.
-data Layout { note: Size, remark: Size }
-
-fn Layout.row(self, others: Str, note: Str, remark: Str) -> Text {
-  var cells = others.split(',').map(text => "{text}")
-  cells.insert(@note, note)
-  cells.insert(@remark, remark)
-  cells.join(",")
-}
-
-fn Layout.headings(self, remark: Str) -> Text {
-  @row(headings.trim_suffix(",note"), "note", remark)
-}
-
-fn words_with_commas(edit rng: Rng) -> Text {
-  counts = [0, 1, rng.below(10)]
-  "A" + ", B".repeat(one_of(edit rng, counts))
-}
-
-fn lines_with_commas(edit rng: Rng, count: Size) -> Text {
-  end = one_of(edit rng, ["\n", "\r\n"])
-  List.filled_by(count, _ => words_with_commas(edit rng)).join(end)
-}
-
-fn any_note(edit rng: Rng) -> Text {
-  count = 1 + rng.below(3)
-  match rng.below(10) {
-    0 => "\""
-    1 => "\"{lines_with_commas(edit rng, count)}"
-    2 => "{words_with_commas(edit rng)} 3/8\""
-    3 => "\"{lines_with_commas(edit rng, count)}\""
-    4 => "\"3/8\"\"\""
-    5 => "seal"
-    else => ""
-  }
-}
-
-test "whatever its notes hold, a table is refused or has all of its rows" (seed: u64) {
-  var rng = random.new(seed)
-  for _ in 0..50 {
-    layout = Layout { note: rng.below(8), remark: rng.below(9) }
-
-    // A heading's quote that's closed in another column reads as a wider table's headings.
-    has_odd_heading = rng.below(4) == 0
-    var text = layout.headings(if has_odd_heading { any_note(edit rng) } else { "remark" })
-    for index in 0..3 {
-      text.add(one_of(edit rng, ["\n", "\n", "\r\n", "\r\n", "\n\n", "\r"]))
-      note = if has_odd_heading { "seal" } else { any_note(edit rng) }
-      text.add(layout.row("P{index},NEW,,,,,", note, any_note(edit rng)))
-    }
-
-    supplier = parse(text) catch _ { continue }
-    for index in 0..3 { expect supplier.rows_replacing("P{index}").size == 1 }
-  }
-}
-
-test "a quoted note is refused just when two of its row's lines have a row's commas" (seed: u64) {
-  var rng = random.new(seed)
-  for _ in 0..20 {
-    layout = Layout { note: rng.below(8), remark: rng.below(9) }
-
-    // Between other columns, a longer note may also be refused as one that was left open.
-    names = layout.headings("remark")
-    count = 1 + rng.below(if names.starts_with("note") or names.ends_with("note") { 5 } else { 2 })
-    row = layout.row("A,NEW,,,,,", "\"{lines_with_commas(edit rng, count)}\"", "")
-    is_refused = row.lines().count(line => line.count(",") >= 8) >= 2
-    expect mistakes_in("{names}\n{row}\n").join("\n")
-      == if is_refused { "2: {lost_row}" } else { "" }
-  }
-}
-
-test "quoted notes with few commas are accepted in any columns, with every row" (seed: u64) {
-  var rng = random.new(seed)
-  notes: List<Text> = [
-    "",
-    "seal",
-    "\"3/8\"\"\"",
-    "\"fits:\nA, B, C, D\"",
-    "\"A, B\r\n\r\nC, D\r\n\"",
-  ]
-  for _ in 0..20 {
-    layout = Layout { note: rng.below(8), remark: rng.below(9) }
-    var text = layout.headings("remark")
-    for index in 0..3 {
-      text.add(one_of(edit rng, ["\n", "\r\n", "\n\n"]))
-      note = one_of(edit rng, notes)
-      text.add(layout.row("P{index},NEW,,,,,", note, one_of(edit rng, notes)))
-    }
-
-    supplier = parse(text)
-    for index in 0..3 { expect supplier.rows_replacing("P{index}").size == 1 }
-  }
 }

@@ -18,6 +18,14 @@ pub fn table_text(rows: [Text]) -> Text {
 
 pub fn catalog_of(rows: [Text]) -> Catalog { catalog.parse(table_text(rows)) }
 
+pub fn table_mistakes(text: Str) -> List<Text> {
+  _ = catalog.parse(text) catch e {
+    return e.mistakes.map(found => "{found.line}: {found.message}")
+  }
+
+  []
+}
+
 pub fn jobs_in(lines: [Text]) -> List<Job> {
   var reader = jobs.Reader.new()
   var found = lines.filter_map(line => reader.add_line(line))
