@@ -1,10 +1,6 @@
 // The supplier's table: which numbers are on sale, and what replaces the old ones.
-import csv
-import ./mistakes { BadFile, Mistake }
 import ./parts { Bundle, PartNumber, Quantity }
-import ./separators
 import ./serials { Range, Serial, is_outside, is_within }
-import ./stray_quotes
 
 // A row that replaces parts. It's a kit if it takes more than one piece.
 pub data Replacement {
@@ -109,10 +105,7 @@ pub spec fn confirms(other: Row, row: Row, serial: Serial?) -> Bool {
     and not other.is_unsure
 }
 
-// All of them have to be there, or a misspelled heading would drop every adapter or serial range.
-const columns: List<Text> = [
-  "part", "replaced_by", "needs", "first_serial", "last_serial", "pack", "unsure", "note",
-]
+pub fn Catalog.new() -> Catalog { Catalog {} }
 
 // The rows that replace this part, alone or in a kit, for any vehicle and in the table's order.
 pub fn Catalog.rows_replacing(self, part: Str) -> [Row] {
@@ -162,73 +155,7 @@ pub fn Catalog.can_place(self, serial: Serial) -> Bool {
   @known_series.has(serial.series) and @other_reading(serial) is none
 }
 
-fn cell(row: csv.Reader, column: Str) -> Str {
-  from row
-
-  (row.get(column) else panic("the headings were checked")).trim()
-}
-
-fn mistake(row: csv.Reader, message: Str) -> Mistake { Mistake { line: row.line, message } }
-
-fn bundle_in(row: csv.Reader, column: Str) -> Bundle {
-  parts.parse_bundle(cell(row, column)) catch e { fail mistake(row, "{column}: {e.message}") }
-}
-
-// A cell that has only a no-break space isn't empty, but names no part.
-fn required_bundle_in(row: csv.Reader, column: Str) -> Bundle {
-  claim if succeeds { not result.is_empty() }
-
-  bundle = bundle_in(row, column)
-  if bundle.is_empty() {
-    fail mistake(row, "{column}: {parts.ItemProblem.no_number.message}")
-  }
-
-  bundle
-}
-
-fn read_replacement(row: csv.Reader) -> Replacement {
-  if not cell(row, "pack").is_empty() {
-    fail mistake(row, "a row has either replaced_by or pack, so give the pack size its own row")
-  }
-
-  range = serials.parse_range(cell(row, "first_serial"), cell(row, "last_serial")) catch e {
-    fail mistake(row, e.message)
-  }
-
-  Replacement {
-    line: row.line,
-    old_parts: required_bundle_in(row, "part"),
-    new_parts: required_bundle_in(row, "replaced_by"),
-    companions: bundle_in(row, "needs"),
-    serials: range,
-    is_unsure: read_unsure(row),
-    note: cell(row, "note"),
-  }
-}
-
-fn read_unsure(row: csv.Reader) -> Bool {
-  match cell(row, "unsure").lower_ascii() {
-    "yes" => true
-    "no" | "" => false
-    else => fail mistake(row, "unsure should be yes, no or empty")
-  }
-}
-
-fn read_listing(row: csv.Reader) -> Listing {
-  if cell(row, "pack").is_empty() { fail mistake(row, "a row needs either replaced_by or pack") }
-  has_conditions = ["needs", "first_serial", "last_serial"].any(name => cell(row, name) != "")
-  if has_conditions or read_unsure(row) {
-    fail mistake(row, "only a replacement can have needs or serials, or be unsure")
-  }
-
-  pack_size = parts.parse_quantity(cell(row, "pack")) catch _ {
-    fail mistake(row, "pack should be a whole number from 1")
-  }
-
-  Listing { line: row.line, pack_size, note: cell(row, "note") }
-}
-
-fn Catalog.add_replacement(edit self, take replacement: Replacement) {
+pub fn Catalog.add_replacement(edit self, take replacement: Replacement) {
   claim identical(@rows, old @rows + [Frozen.of(old replacement)])
 
   if replacement.serials is :within(series, _, _) { @known_series.add(series) }
@@ -249,72 +176,13 @@ fn Catalog.add_replacement(edit self, take replacement: Replacement) {
   }
 }
 
-// The rows with one spelling would be ruled out for every vehicle that has the other.
-fn Catalog.check_spelling(edit self, row: csv.Reader, range: Range) {
-  :within(series, _, _) = range else return
-  first = @spellings.get_or_insert(serials.without_separators(series), series)
-  if first != series {
-    fail mistake(row, "an earlier row spells the series {series} as {first}")
-  }
+// A part keeps its first listing. Returns that one's line if it has another pack size.
+pub fn Catalog.add_listing(edit self, part: Str, listing: Listing) -> Int? {
+  first = @on_sale.get_or_insert(part, listing)
+  if first.pack_size == listing.pack_size { none } else { first.line }
 }
 
-fn Catalog.add_listing(edit self, row: csv.Reader) {
-  listing = read_listing(row)
-  named = bundle_in(row, "part")
-  if named.values() != [1] {
-    fail mistake(row, "a row with a pack size names just one part")
-  }
-
-  first = @on_sale.get_or_insert(named.key_at(0), listing)
-  if first.pack_size != listing.pack_size {
-    fail mistake(row, "line {first.line} gives this part another pack size")
-  }
-}
-
-fn stray_quote(row: csv.Reader) -> Mistake {
-  mistake(row, "a quote here isn't closed until a later row, which would be lost")
-}
-
-fn Catalog.add_row(edit self, row: csv.Reader) {
-  if stray_quotes.hides_rows(row.row) { fail stray_quote(row) }
-  if row.row.all(text => text.is_blank()) { return }
-  if cell(row, "part").is_empty() { fail mistake(row, "part is empty") }
-  if cell(row, "replaced_by").is_empty() {
-    @add_listing(row)
-  } else {
-    replacement = read_replacement(row)
-    @check_spelling(row, replacement.serials)
-    @add_replacement(replacement)
-  }
-}
-
-// Fails with every mistake that it finds. A table is never used in part, since a row that was left
-// out could be the one that stops a wrong order.
-pub fn parse(text: Str) -> Catalog {
-  var catalog = Catalog {}, mistakes = List<Mistake>(), survey = separators.Survey.new()
-  {
-    var row = csv.named_reader(text, ',')
-    if stray_quotes.hides_rows(row.names) { fail BadFile { mistakes: [stray_quote(row)] } }
-
-    row.rename_columns(name => name.trim().lower_ascii())
-    missing = columns.filter(name => not row.names.has(name))
-    if not missing.is_empty() {
-      fail BadFile { mistakes: [mistake(row, "the headings lack {missing.join(", ")}")] }
-    }
-
-    while row.next() {
-      for column in ["first_serial", "last_serial"] { survey.add(row.line, cell(row, column)) }
-      catalog.add_row(row) catch e { mistakes.push(e) }
-    }
-  } catch csv.ParseError(e) {
-    mistakes.push(Mistake { line: e.line, message: "{e.kind.message()}" })
-  }
-
-  // Each row is reported once, in the table's order.
-  mistakes += survey.mistakes()
-  mistakes.sort_by(found => found.line)
-  mistakes.dedup_by(found => found.line)
-  if not mistakes.is_empty() { fail BadFile { mistakes } }
-
-  catalog
+// Returns the way that the series was first spelled.
+pub fn Catalog.add_spelling(edit self, series: Str) -> Text {
+  @spellings.get_or_insert(serials.without_separators(series), series)
 }

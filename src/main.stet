@@ -3,6 +3,7 @@ import cli
 import io
 import system
 import ./catalog { Catalog }
+import ./catalog_csv
 import ./changes
 import ./jobs { Job }
 import ./lines { Splitter }
@@ -51,7 +52,7 @@ fn read_table(file: cli.File) -> Catalog {
   bytes = io.reader(file.path()).read_all() catch e { fail Failure.refused(["{e}"]) }
 
   // A stray byte in a note does no harm, and one in a number is refused with its row.
-  catalog.parse(bytes.utf8_lossy()) catch e { fail refusal_for("table", e) }
+  catalog_csv.parse(bytes.utf8_lossy()) catch e { fail refusal_for("table", e) }
 }
 
 fn for_each_line<E>(path: Path?, handle: fn([u8]) fails E) {

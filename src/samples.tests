@@ -1,6 +1,7 @@
 // Helpers that several modules' tests share.
 import random { Rng }
 import ./catalog { Catalog }
+import ./catalog_csv
 import ./jobs { Job }
 import ./planner { Plan }
 import ./report
@@ -16,10 +17,10 @@ pub fn table_text(rows: [Text]) -> Text {
   text
 }
 
-pub fn catalog_of(rows: [Text]) -> Catalog { catalog.parse(table_text(rows)) }
+pub fn catalog_of(rows: [Text]) -> Catalog { catalog_csv.parse(table_text(rows)) }
 
 pub fn table_mistakes(text: Str) -> List<Text> {
-  _ = catalog.parse(text) catch e {
+  _ = catalog_csv.parse(text) catch e {
     return e.mistakes.map(found => "{found.line}: {found.message}")
   }
 

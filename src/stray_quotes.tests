@@ -1,5 +1,5 @@
 import random { Rng }
-import ./catalog
+import ./catalog_csv
 import ./samples { headings, one_of, table_mistakes, table_text }
 
 const lost_row = "a quote here isn't closed until a later row, which would be lost"
@@ -80,7 +80,7 @@ test "whatever its notes hold, a table is refused or has all of its rows" (seed:
       text.add(layout.row("P{index},NEW,,,,,", note, any_note(edit rng)))
     }
 
-    supplier = catalog.parse(text) catch _ { continue }
+    supplier = catalog_csv.parse(text) catch _ { continue }
     for index in 0..3 { expect supplier.rows_replacing("P{index}").size == 1 }
   }
 }
@@ -118,7 +118,7 @@ test "quoted notes with few commas are accepted in any columns, with every row" 
       text.add(layout.row("P{index},NEW,,,,,", note, one_of(edit rng, notes)))
     }
 
-    supplier = catalog.parse(text)
+    supplier = catalog_csv.parse(text)
     for index in 0..3 { expect supplier.rows_replacing("P{index}").size == 1 }
   }
 }
