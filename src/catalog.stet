@@ -1,6 +1,6 @@
 // The supplier's table: which numbers are on sale, and what replaces the old ones.
 import ./parts { Bundle, PartNumber, Quantity }
-import ./serials { Range, Serial, is_outside, is_within }
+import ./serials { Range, Serial, is_outside, is_within, without_separators }
 
 // A row that replaces parts. It's a kit if it takes more than one piece.
 pub data Replacement {
@@ -61,10 +61,9 @@ pub type Catalog {
 
   pub readonly on_sale: Map<PartNumber, Listing> = Map(),
   by_old_part: Map<PartNumber, List<Row>> = Map(),
-  known_series: Set<Text> = Set(),
 
-  // How each series is spelled, by its letters and digits alone.
-  spellings: Map<Text, Text> = Map(),
+  // Each series that a range is in, and how it would look in a serial with no separators.
+  known_series: Map<Text, Text> = Map(),
 }
   // The index has only the table's rows, and has each of them under every part that it takes.
   claim every part, found in @by_old_part {
@@ -76,6 +75,7 @@ pub type Catalog {
   }
 
   claim every series: Text { @known_series.has(series) == mentions(@rows, series) }
+  claim every series, joined in @known_series { joined == without_separators(series) }
 
 // Whether the number is in the table's `part` column, alone or in a kit.
 pub spec fn is_listed(supplier: Catalog, part: Str) -> Bool {
@@ -84,11 +84,12 @@ pub spec fn is_listed(supplier: Catalog, part: Str) -> Bool {
 
 // Whether the serial is in one of the table's series, and can't be read as in another of them.
 pub spec fn is_placed(supplier: Catalog, serial: Serial) -> Bool {
-  mentions(supplier.rows, serial.series)
-    and every joined, _ in supplier.spellings { not serial.may_be_in_longer(joined) }
-    and every series: Text {
-      if mentions(supplier.rows, series) { not serial.may_be_in_longer(series) }
+  mentions(supplier.rows, serial.series) and every series: Text {
+    if mentions(supplier.rows, series) {
+      not serial.may_be_in_longer(series)
+        and not serial.may_be_in_longer(without_separators(series))
     }
+  }
 }
 
 // Whether a row is for this vehicle, or might be. Only a serial that the table knows rules one out.
@@ -129,18 +130,18 @@ pub fn Catalog.has_part(self, part: Str) -> Bool {
 
 // Returns another of the table's series that the serial can be read as being in.
 pub fn Catalog.other_reading(self, serial: Serial) -> Text? {
-  claim (result is none)
-    == (every series in @known_series { not serial.may_be_in_longer(series) }
-      and every joined, _ in @spellings { not serial.may_be_in_longer(joined) })
+  claim (result is none) == every series, joined in @known_series {
+    not serial.may_be_in_longer(series) and not serial.may_be_in_longer(joined)
+  }
 
   if serial.unbroken is none { return none }
 
-  for series in @known_series {
+  for series, _ in @known_series {
     if serial.may_be_in_longer(series) { return series }
   }
 
   // HZJ10512345 may also be an HZJ 105.
-  for joined, series in @spellings {
+  for series, joined in @known_series {
     if serial.may_be_in_longer(joined) { return series }
   }
 
@@ -158,7 +159,10 @@ pub fn Catalog.can_place(self, serial: Serial) -> Bool {
 pub fn Catalog.add_replacement(edit self, take replacement: Replacement) {
   claim identical(@rows, old @rows + [Frozen.of(old replacement)])
 
-  if replacement.serials is :within(series, _, _) { @known_series.add(series) }
+  if replacement.serials is :within(series, _, _) and not @known_series.has(series) {
+    @known_series[series] = without_separators(series)
+  }
+
   row = Frozen.of(replacement)
   @rows = proof_only(@rows + [row])
   spec before = @by_old_part
@@ -180,9 +184,4 @@ pub fn Catalog.add_replacement(edit self, take replacement: Replacement) {
 pub fn Catalog.add_listing(edit self, part: Str, listing: Listing) -> Int? {
   first = @on_sale.get_or_insert(part, listing)
   if first.pack_size == listing.pack_size { none } else { first.line }
-}
-
-// Returns the way that the series was first spelled.
-pub fn Catalog.add_spelling(edit self, series: Str) -> Text {
-  @spellings.get_or_insert(serials.without_separators(series), series)
 }

@@ -3,8 +3,8 @@ import csv
 import ./catalog { Catalog, Listing, Replacement }
 import ./mistakes { BadFile, Mistake }
 import ./parts { Bundle }
-import ./separators
-import ./serials { Range }
+import ./serials
+import ./spellings { Survey }
 import ./stray_quotes
 
 // All of them have to be there, or a misspelled heading would drop every adapter or serial range.
@@ -78,15 +78,6 @@ fn read_listing(row: csv.Reader) -> Listing {
   Listing { line: row.line, pack_size, note: cell(row, "note") }
 }
 
-// The rows with one spelling would be ruled out for every vehicle that has the other.
-fn check_spelling(edit supplier: Catalog, row: csv.Reader, range: Range) {
-  :within(series, _, _) = range else return
-  first = supplier.add_spelling(series)
-  if first != series {
-    fail mistake(row, "an earlier row spells the series {series} as {first}")
-  }
-}
-
 fn add_listing(edit supplier: Catalog, row: csv.Reader) {
   listing = read_listing(row)
   named = bundle_in(row, "part")
@@ -103,7 +94,9 @@ fn stray_quote(row: csv.Reader) -> Mistake {
   mistake(row, "a quote here isn't closed until a later row, which would be lost")
 }
 
-fn add_row(edit supplier: Catalog, row: csv.Reader) {
+fn add_row(edit supplier: Catalog, edit survey: Survey, row: csv.Reader) {
+  for column in ["first_serial", "last_serial"] { survey.add_cell(row.line, cell(row, column)) }
+
   if stray_quotes.hides_rows(row.row) { fail stray_quote(row) }
   if row.row.all(text => text.is_blank()) { return }
   if cell(row, "part").is_empty() { fail mistake(row, "part is empty") }
@@ -111,38 +104,44 @@ fn add_row(edit supplier: Catalog, row: csv.Reader) {
     add_listing(edit supplier, row)
   } else {
     replacement = read_replacement(row)
-    check_spelling(edit supplier, row, replacement.serials)
+    survey.add_range(row.line, replacement.serials)
     supplier.add_replacement(replacement)
   }
+}
+
+// Returns the mistakes that show as each row is read. One in the headings or the CSV is the last.
+fn add_rows(edit supplier: Catalog, edit survey: Survey, text: Str) -> List<Mistake> {
+  var found = List<Mistake>()
+  {
+    var row = csv.named_reader(text, ',')
+    if stray_quotes.hides_rows(row.names) { return [stray_quote(row)] }
+
+    row.rename_columns(name => name.trim().lower_ascii())
+    missing = columns.filter(name => not row.names.has(name))
+    if not missing.is_empty() {
+      return [mistake(row, "the headings lack {missing.join(", ")}")]
+    }
+
+    while row.next() {
+      add_row(edit supplier, edit survey, row) catch e { found.push(e) }
+    }
+  } catch csv.ParseError(e) {
+    found.push(Mistake { line: e.line, message: "{e.kind.message()}" })
+  }
+
+  found
 }
 
 // Fails with every mistake that it finds. A table is never used in part, since a row that was left
 // out could be the one that stops a wrong order.
 pub fn parse(text: Str) -> Catalog {
-  var supplier = Catalog.new(), mistakes = List<Mistake>(), survey = separators.Survey.new()
-  {
-    var row = csv.named_reader(text, ',')
-    if stray_quotes.hides_rows(row.names) { fail BadFile { mistakes: [stray_quote(row)] } }
-
-    row.rename_columns(name => name.trim().lower_ascii())
-    missing = columns.filter(name => not row.names.has(name))
-    if not missing.is_empty() {
-      fail BadFile { mistakes: [mistake(row, "the headings lack {missing.join(", ")}")] }
-    }
-
-    while row.next() {
-      for column in ["first_serial", "last_serial"] { survey.add(row.line, cell(row, column)) }
-      add_row(edit supplier, row) catch e { mistakes.push(e) }
-    }
-  } catch csv.ParseError(e) {
-    mistakes.push(Mistake { line: e.line, message: "{e.kind.message()}" })
-  }
+  var supplier = Catalog.new(), survey = Survey.new()
+  in_rows = add_rows(edit supplier, edit survey, text)
+  var found = in_rows + survey.mistakes()
+  if found.is_empty() { return supplier }
 
   // Each row is reported once, in the table's order.
-  mistakes += survey.mistakes()
-  mistakes.sort_by(found => found.line)
-  mistakes.dedup_by(found => found.line)
-  if not mistakes.is_empty() { fail BadFile { mistakes } }
-
-  supplier
+  found.sort_by(it => it.line)
+  found.dedup_by(it => it.line)
+  fail BadFile { mistakes: found }
 }

@@ -27,6 +27,11 @@ pub fn table_mistakes(text: Str) -> List<Text> {
   []
 }
 
+pub fn refused_lines(rows: [Text]) -> List<Int> {
+  _ = catalog_of(rows) catch e { return e.mistakes.map(found => found.line) }
+  []
+}
+
 pub fn jobs_in(lines: [Text]) -> List<Job> {
   var reader = jobs.Reader.new()
   var found = lines.filter_map(line => reader.add_line(line))

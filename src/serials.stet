@@ -63,7 +63,11 @@ pub fn parse(text: Str) -> Serial? {
 }
 
 // FJ40, FJ-40 and FJ 40 all give FJ40.
-pub fn without_separators(series: Str) -> Text { series.split_in(separators).list().join("") }
+pub fn without_separators(series: Str) -> Text {
+  var joined = ""
+  for word in series.split_in(separators) { joined.add(word) }
+  joined
+}
 
 fn is_between_words(series: Str, at: Int) -> Bool {
   byte = series.get(at) else return true
