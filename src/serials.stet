@@ -35,11 +35,10 @@ const digits = ascii_set("0123456789")
 
 // Whether a serial ends as FJ40-41 200 does, with what may be a space between its thousands.
 fn has_thousands_gap(text: Str) -> Bool {
+  if text.get(text.size - 4) != ' ' { return false }
+
   [.., thousands, units] = text.split_in(separators).list() else return false
-  text.ends_with(" {units}")
-    and units.size == 3
-    and 1 <= thousands.size <= 3
-    and (thousands + units).bytes.all(b => b.is_digit())
+  units.size == 3 and 1 <= thousands.size <= 3 and (thousands + units).bytes.all(b => b.is_digit())
 }
 
 pub fn parse(text: Str) -> Serial? {
