@@ -81,7 +81,7 @@ fn write_output(text: Str) {
 // Returns the number of lines that it flagged.
 fn write_job(supplier: Catalog, job: Job, edit total: Totals?) -> Int {
   plan = planner.plan(supplier, job)
-  write_output(report.job_text(supplier, job, plan, has_total: total is not none))
+  write_output(report.job_text(job, plan, has_total: total is not none))
   if edit total is some(so_far) { so_far.add_job(plan.orders) }
   plan.flags.size + job.unreadable.size
 }

@@ -4,8 +4,9 @@ import ./catalog { Catalog, Row, confirms, includes, is_placed, may_cover }
 import ./jobs { Job, Request }
 import ./ledger { Order, Step, gained, go_round, requested, supplied }
 import ./parts { PartNumber, amount }
+import ./serial_use { SerialUse, trusted_serial }
 import ./serials { is_within }
-import ./suspects { may_be_two_jobs, trusted_serial }
+import ./suspects { may_be_two_jobs }
 
 // A line that nothing is ordered for. `trail` leads from its number to the part that's in doubt.
 pub data Flag { request: Request, trail: List<Row>, stopped_at: PartNumber, doubt: Doubt }
@@ -15,9 +16,7 @@ pub data Plan {
   steps: List<Step>,
   orders: List<Order>,
   flags: List<Flag>,
-
-  // The lines that may be mistyped job lines. If there are any, the job's serial wasn't used.
-  suspect_lines: Set<Int>,
+  serial_use: SerialUse,
 }
 
 // The next step on the way from a part to one that's in doubt, which may be the part itself.
@@ -105,6 +104,9 @@ pub fn plan(supplier: Catalog, job: Job) -> Plan {
     every step in result.steps { step.row.serials is :every_vehicle }
   }
 
+  // The plan says truly which serial it went by, if any.
+  claim every step in result.steps { is_within(result.serial_use.serial(), step.row.serials) }
+
   // Every row for the same old parts that might be for this vehicle surely is, and says the same.
   claim every step in result.steps {
     every other in supplier.rows {
@@ -160,9 +162,8 @@ pub fn plan(supplier: Catalog, job: Job) -> Plan {
     copies(line, result.filled, result.flags) == copies(line, job.requests, [])
   }
 
-  suspect_lines = suspects.find(supplier, job)
-  is_known = job.serial is some(given) and supplier.can_place(given)
-  serial = if is_known and suspect_lines.is_empty() { job.serial } else { none }
+  decision = serial_use.decide(supplier, job)
+  serial = decision.serial()
   var open = copy job.requests, flags = List<Flag>()
   loop {
     invariant every line: Request { copies(line, open, flags) == copies(line, job.requests, []) }
@@ -177,7 +178,7 @@ pub fn plan(supplier: Catalog, job: Job) -> Plan {
         steps: tried.books.steps,
         orders: tried.books.orders(supplier),
         flags,
-        suspect_lines,
+        serial_use: decision,
       }
     }
 

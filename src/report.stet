@@ -1,11 +1,12 @@
 // Writes a job's orders and flags, and the total. Each begins at the margin, and its trail is
 // indented below it.
 import printf
-import ./catalog { Catalog, Listing, Row }
+import ./catalog { Listing, Row }
 import ./jobs { Job, Source, Unreadable }
 import ./ledger { Order }
 import ./parts { Bundle, PartNumber }
 import ./planner { Flag, Plan }
+import ./serial_use { SerialUse }
 import ./shelf { Label }
 import ./totals { Pick, Settlement }
 import ./trails { Tracer, Trail }
@@ -31,19 +32,20 @@ fn row_line(row: Row, times: Int = 1) -> Text {
   text + ")\n"
 }
 
-fn heading(supplier: Catalog, job: Job, plan: Plan) -> Text {
-  name = if job.name.is_empty() { "(no name)" } else { tidy(job.name) }
-  trusted = if plan.suspect_lines.is_empty() { job.serial } else { none }
-  serial = trusted else return "JOB    {name}, serial unknown\n"
-  remark = if supplier.can_place(serial) {
-    ""
-  } else if supplier.other_reading(serial) is some(series) {
-    " (its series may be {serial.series} or {series}, so put a hyphen after it)"
-  } else {
-    " (the table has no ranges in its series)"
+fn serial_text(decision: SerialUse) -> Text {
+  match decision {
+    :used(serial) => "{serial}"
+    :missing | :suspect(_) => "unknown"
+    :unplaced(serial, none) => "{serial} (the table has no ranges in its series)"
+    :unplaced(serial, some(series)) => {
+      "{serial} (its series may be {serial.series} or {series}, so put a hyphen after it)"
+    }
   }
+}
 
-  "JOB    {name}, serial {serial}{remark}\n"
+fn heading(job: Job, plan: Plan) -> Text {
+  name = if job.name.is_empty() { "(no name)" } else { tidy(job.name) }
+  "JOB    {name}, serial {serial_text(plan.serial_use)}\n"
 }
 
 // Unlike `with_noun`, this puts no commas in the number.
@@ -93,8 +95,8 @@ fn unreadable_text(line: Unreadable) -> Text {
   "{flag_heading(line.source)}{indent}{line.reason}\n"
 }
 
-pub fn job_text(supplier: Catalog, job: Job, plan: Plan, has_total: Bool = false) -> Text {
-  var text = heading(supplier, job, plan)
+pub fn job_text(job: Job, plan: Plan, has_total: Bool = false) -> Text {
+  var text = heading(job, plan)
   tracer = Tracer.new(plan)
   for order in plan.orders.sorted_by(order => order.part[..]) {
     text.add(if has_total { need_line(order) } else { order_line(order) })
@@ -105,7 +107,7 @@ pub fn job_text(supplier: Catalog, job: Job, plan: Plan, has_total: Bool = false
     + job.unreadable.map(line => (line.source.line, unreadable_text(line)))
   for (line, flag) in flags.sorted() {
     text.add(flag)
-    if plan.suspect_lines.has(line) { text.add("{indent}{suspect_warning}\n") }
+    if plan.serial_use.suspects(line) { text.add("{indent}{suspect_warning}\n") }
   }
 
   text + "\n"

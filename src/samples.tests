@@ -49,7 +49,7 @@ pub fn run_text(rows: [Text], lines: [Text]) -> (Plan, Text) {
   supplier = catalog_of(rows)
   job = job_of(lines)
   plan = planner.plan(supplier, job)
-  text = report.job_text(supplier, job, plan)
+  text = report.job_text(job, plan)
   (plan, text)
 }
 

@@ -1,8 +1,7 @@
 // Finds the part lines that may be mistyped job lines. The parts below one could be another
 // vehicle's, so its job's serial can't be used.
-import ./catalog { Catalog, is_listed, is_placed }
+import ./catalog { Catalog, is_listed }
 import ./jobs { Job, Source }
-import ./serials { Serial }
 
 spec fn has_line_above(job: Job, line: Int) -> Bool {
   any other in job.requests { other.source.line < line }
@@ -25,10 +24,6 @@ pub spec fn may_be_two_jobs(supplier: Catalog, job: Job) -> Bool {
   }
 }
 
-pub spec fn trusted_serial(supplier: Catalog, job: Job) -> Serial? {
-  if may_be_two_jobs(supplier, job) { none } else { job.serial }
-}
-
 // Returns the numbers of the job's first and last lines, readable or not.
 fn span(job: Job) -> (Int, Int)? {
   claim (result is none) == (job.requests.is_empty() and job.unreadable.is_empty())
@@ -46,14 +41,11 @@ fn is_break(source: Source, first: Int, last: Int) -> Bool {
   source.follows_blank and first < source.line < last
 }
 
-// Returns their line numbers. A job whose serial wouldn't be used anyway has none.
+// Returns their line numbers. It's meant for a job that has a serial. A refused serial line leaves
+// its job with none, so the unreadable lines here are all part lines.
 pub fn find(supplier: Catalog, job: Job) -> Set<Int> {
-  claim result.is_empty()
-    != (job.serial is some(given) and is_placed(supplier, given) and may_be_two_jobs(supplier, job))
+  claim result.is_empty() != may_be_two_jobs(supplier, job)
 
-  if not (job.serial is some(serial) and supplier.can_place(serial)) { return Set() }
-
-  // A refused serial line leaves its job with no serial, so these are all part lines.
   (first, last) = span(job) else return Set()
   var found = Set<Int>()
   for line in job.unreadable {
