@@ -146,7 +146,7 @@ fn Attempt.try_row(edit self, path: Route, index: Size) {
 }
 
 // Explains a part that isn't on sale, and that no row took.
-fn dead_end(supplier: Catalog, serial: Serial?, part: Str) -> Doubt {
+fn why_unavailable(supplier: Catalog, serial: Serial?, part: Str) -> Doubt {
   rows = supplier.rows_replacing(part)
   kits = rows.filter(row => row.serials.fit(serial) != :outside)
   if not kits.is_empty() { return Doubt { reason: :partial_kit, rows: kits } }
@@ -244,7 +244,7 @@ pub fn run(supplier: Catalog, serial: Serial?, requests: [Request]) -> Attempt {
 
   for part, need in attempt.books.needs {
     if need > 0 and not supplier.on_sale.has(part) and not attempt.doubts.has(part) {
-      attempt.doubts[part] = dead_end(supplier, serial, part)
+      attempt.doubts[part] = why_unavailable(supplier, serial, part)
     }
   }
 
