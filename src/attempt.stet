@@ -5,7 +5,8 @@ import ./catalog { Catalog, Row, confirms, feeds, gives, includes, is_circle }
 import ./jobs { Request }
 import ./ledger { Ledger, Step, go_round, requested }
 import ./parts { PartNumber, Quantity }
-import ./route { Route, is_complete }
+import ./reach { is_complete }
+import ./route { Route }
 import ./serials { Serial, is_within }
 
 // Each message follows a part number.
@@ -114,7 +115,7 @@ fn Attempt.hold_back(edit self, rows: [Row], doubt: Doubt) {
 // Whether the route has reached every part that the job needs.
 spec fn is_on_route(books: Ledger, path: Route) -> Bool {
   every part: PartNumber {
-    if books.need(part) > 0 { path.takers.has(part) }
+    if books.need(part) > 0 { path.reached.has(part) }
   }
 }
 

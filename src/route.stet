@@ -1,11 +1,12 @@
-// Finds the rows that a job might use, the order to try them in, and those that form circles.
+// Puts the rows that a job might use in the order to try them, and finds those that form circles.
 import graph { Components, Graph }
 import ./catalog { Catalog, Row, gives, includes }
+import ./nodes { Nodes }
 import ./parts { PartNumber }
+import ./reach { is_closed, is_complete, position_of, reachable_rows }
 import ./serials { Serial }
 
-// A row is known by its index in `rows`, which is also its node in the graph. The parts' nodes
-// come after the rows'.
+// A row is known by its index in `rows`.
 pub type Route {
   pub readonly serial: Serial?,
   pub readonly rows: List<Row>,
@@ -15,205 +16,79 @@ pub type Route {
   // another, are in one group, with the largest kits first.
   pub readonly groups: List<List<Int>>,
 
-  // For each part that the job might come to, the rows that take it.
-  pub readonly takers: Map<PartNumber, List<Int>>,
+  // The parts that the job might come to.
+  pub readonly reached: Set<PartNumber>,
+
+  // For each of those parts, in the same order, the rows that take it.
+  takers: List<List<Int>>,
 
   components: Components,
 }
   claim every row in @rows { row.serials.fit(@serial) != :outside }
-  claim is_closed(@rows, @takers)
-  claim every index, row in @rows { is_indexed(@takers, row, index) }
+  claim is_closed(@rows, @reached)
+  claim every index, row in @rows { is_indexed(@takers, @reached, row, index) }
 
-pub spec fn is_indexed(takers: Map<PartNumber, List<Int>>, row: Row, index: Int) -> Bool {
-  every part, _ in row.old_parts { takers.has(part) and takers[part].has(index) }
+spec fn is_indexed(takers: [List<Int>], reached: Set<PartNumber>, row: Row, index: Int) -> Bool {
+  every part, _ in row.old_parts { is_taker(takers, reached, part, index) }
 }
 
-// Whether every part that these rows give is among those reached.
-pub spec fn is_closed(rows: [Row], reached: Map<PartNumber, List<Int>>) -> Bool {
-  every row in rows {
-    every part: PartNumber {
-      if gives(row.value, part) { reached.has(part) }
-    }
-  }
+spec fn is_taker(takers: [List<Int>], reached: Set<PartNumber>, part: Str, index: Int) -> Bool {
+  reached.position(part) is some(at) and at < takers.size and takers[at].has(index)
 }
 
-// Whether this row is among them, or one that it only repeats.
-pub spec fn stands_for(rows: [Row], row: Row, serial: Serial?) -> Bool {
-  any kept in rows { identical(kept, row) or repeats(row, kept, serial) }
-}
+fn index_rows(rows: [Row], reached: Set<PartNumber>) -> List<List<Int>> {
+  claim every index, row in rows { is_indexed(result, reached, row, index) }
 
-// Whether no row is missing that might cover the vehicle, and whose old parts were all reached.
-pub spec fn is_complete(
-  rows: [Row],
-  supplier: Catalog,
-  serial: Serial?,
-  reached: Map<PartNumber, List<Int>>,
-) -> Bool {
-  every row in supplier.rows {
-    if row.serials.fit(serial) != :outside
-        and every part, _ in row.old_parts { reached.has(part) } {
-      stands_for(rows, row, serial)
-    }
-  }
-}
-
-// Suppliers often list one replacement for several ranges, which may overlap.
-fn repeats(row: Row, earlier: Row, serial: Serial?) -> Bool {
-  row.old_parts == earlier.old_parts
-    and row.new_parts == earlier.new_parts
-    and row.companions == earlier.companions
-    and row.is_unsure == earlier.is_unsure
-    and row.serials.fit(serial) == :inside
-    and earlier.serials.fit(serial) == :inside
-}
-
-// Returns the rows whose last old part is the one at position `last`, so that a kit is found once.
-fn rows_completed_at(
-  supplier: Catalog,
-  serial: Serial?,
-  reached: Map<PartNumber, List<Int>>,
-  last: Size,
-) -> List<Row> {
-  proved require last < reached.size
-
-  claim every row in result {
-    includes(supplier.rows, row) and row.serials.fit(serial) != :outside
-  }
-
-  claim every row in supplier.rows {
-    if row.old_parts.has(reached.key_at(last))
-        and is_among_first(row, reached, last + 1)
-        and row.serials.fit(serial) != :outside {
-      stands_for(result, row, serial)
-    }
-  }
-
-  var found = List<Row>()
-  rows = supplier.rows_replacing(reached.key_at(last))
-  for done, row in rows {
-    invariant every earlier in rows[..done] {
-      if is_among_first(earlier, reached, last + 1) and earlier.serials.fit(serial) != :outside {
-        stands_for(found, earlier, serial)
-      }
-    }
-
-    has_parts = row.old_parts.all((part, _) => reached.position(part) is some(at) and at <= last)
-    if not has_parts or row.serials.fit(serial) == :outside { continue }
-    if not found.any(earlier => repeats(row, earlier, serial)) { found.push(row) }
-  }
-
-  found
-}
-
-spec fn is_among_first(row: Row, reached: Map<PartNumber, List<Int>>, count: Int) -> Bool {
-  every part, _ in row.old_parts { reached.position(part) is some(at) and at < count }
-}
-
-// Adds the parts that these rows give to the end of `reached`.
-fn reach_outputs(rows: [Row], edit reached: Map<PartNumber, List<Int>>) {
-  claim is_closed(rows, reached)
-  claim reached.size >= old reached.size
-  claim every part: PartNumber {
-    if (old reached).has(part) {
-      reached.position(part) == (old reached).position(part)
-    } else if reached.position(part) is some(at) {
-      at >= old reached.size
-    } else {
-      true
-    }
-  }
-
-  for part in rows.flat_map(row => row.outputs()) { _ = reached.position_or_insert(part, []) }
-}
-
-// Returns the rows that might cover the vehicle, and whose old parts the job might all come to.
-// It adds the parts that they lead to to `reached`, which is also the queue of parts to visit.
-fn reachable_rows(
-  supplier: Catalog,
-  serial: Serial?,
-  edit reached: Map<PartNumber, List<Int>>,
-) -> List<Row> {
-  claim every row in result {
-    includes(supplier.rows, row) and row.serials.fit(serial) != :outside
-  }
-
-  claim every part, _ in old reached { reached.has(part) }
-  claim is_closed(result, reached)
-  claim is_complete(result, supplier, serial, reached)
-
-  var rows = List<Row>(), visited = 0
-  while visited < reached.size {
-    invariant every row in supplier.rows {
-      if is_among_first(row, reached, visited) and row.serials.fit(serial) != :outside {
-        stands_for(rows, row, serial)
-      }
-    }
-
-    found = rows_completed_at(supplier, serial, reached, visited)
-    reach_outputs(found, edit reached)
-    rows.append(found)
-    visited += 1
-  }
-
-  rows
-}
-
-fn index_rows(rows: [Row], edit takers: Map<PartNumber, List<Int>>) {
-  claim every part: PartNumber { takers.has(part) == (old takers).has(part) }
-  claim every index, row in rows { is_indexed(takers, row, index) }
-
+  var takers = List.filled(reached.size, List<Int>())
   for index, row in rows {
-    invariant every done in 0..index { is_indexed(takers, rows[done], done) }
+    invariant every done in 0..index { is_indexed(takers, reached, rows[done], done) }
 
     for part, _ in row.old_parts {
-      invariant every done in 0..index { is_indexed(takers, rows[done], done) }
+      invariant every done in 0..index { is_indexed(takers, reached, rows[done], done) }
       invariant every taken, _ in row.old_parts {
-        _rest.has(taken) or (takers.has(taken) and takers[taken].has(index))
+        _rest.has(taken) or is_taker(takers, reached, taken, index)
       }
 
-      takers[part].push(index)
+      takers[position_of(part, reached)].push(index)
     }
   }
+
+  takers
 }
 
 pub fn find(supplier: Catalog, serial: Serial?, starts: [PartNumber]) -> Route {
   claim result.serial == serial
   claim every row in result.rows { includes(supplier.rows, row) }
-  claim every part in starts { result.takers.has(part) }
-  claim is_complete(result.rows, supplier, serial, result.takers)
+  claim every part in starts { result.reached.has(part) }
+  claim is_complete(result.rows, supplier, serial, result.reached)
 
-  var takers = Map.of(starts, part => (part, List<Int>()))
+  var reached = Set.of(starts)
 
   // In the table's order, so that the order of a job's lines doesn't change what it gets.
-  rows = reachable_rows(supplier, serial, edit takers).sorted_by(row => row.line)
-  index_rows(rows, edit takers)
-
-  // Parts flow from a row to its outputs, and on to the rows that take those.
-  flows = rows.map(row => nodes_of(row.outputs(), takers, rows.size)) + takers.values()
+  rows = reachable_rows(supplier, serial, edit reached).sorted_by(row => row.line)
+  takers = index_rows(rows, reached)
+  nodes = Nodes { rows, reached }
+  flows = nodes.flows(takers)
   components = Graph.of_lists(flows).strongly_connected_components()
   tied = Graph.of_lists(with_turns(flows, rows, takers)).strongly_connected_components()
 
   // A component's label is higher than those of the components that it leads to.
   var groups = List<List<Int>>()
-  for nodes in reverse tied.to_lists() {
-    group = nodes
-      .filter(node => node < rows.size)
+  for members in reverse tied.to_lists() {
+    group = members
+      .filter(node => nodes.is_row(node))
       .sorted_by(index => (-rows[index].pieces_taken(), -Int(components.labels[index])))
     if not group.is_empty() { groups.push(group) }
   }
 
-  Route { serial, rows, groups, takers, components }
+  Route { serial, rows, groups, reached, takers, components }
 }
 
 // Adds edges among the rows that take a part, from the largest to the smallest, and both ways
 // between those of one size.
-fn with_turns(
-  take edges: List<List<Int>>,
-  rows: [Row],
-  takers: Map<PartNumber, List<Int>>,
-) -> List<List<Int>> {
+fn with_turns(take edges: List<List<Int>>, rows: [Row], takers: [List<Int>]) -> List<List<Int>> {
   // They're sorted so that the order of a job's lines doesn't change the order of the edges.
-  for indexes in takers.values().filter(indexes => indexes.size > 1).sorted() {
+  for indexes in takers.filter(indexes => indexes.size > 1).sorted() {
     queue = indexes.sorted_by(index => -rows[index].pieces_taken())
     for at in 1..queue.size {
       (ahead, behind) = (queue[at - 1], queue[at])
@@ -225,14 +100,12 @@ fn with_turns(
   edges
 }
 
-fn nodes_of(numbers: [PartNumber], takers: Map<PartNumber, List<Int>>, first: Int) -> List<Int> {
-  numbers.map(part => first + (takers.position(part) else panic("a row's parts were reached")))
-}
+fn Route.nodes(self) -> Nodes { Nodes { rows: @rows, reached: @reached } }
 
 pub fn Route.rows_taking(self, part: Str) -> [Int] {
   from self
 
-  @takers[part]
+  @takers[position_of(part, @reached)]
 }
 
 // Returns the rows that take just the same parts as this one, which is among them.
@@ -266,7 +139,7 @@ pub fn Route.kit_parts(self) -> Set<PartNumber> {
 pub spec fn Route.rank(self, part: Str) -> Int {
   claim result >= 0
 
-  at = @takers.position(part) else return 0
+  at = @reached.position(part) else return 0
   Int(@components.labels.get(@rows.size + at) else 0)
 }
 
@@ -281,8 +154,7 @@ pub spec fn Route.leads_down(self, row: Row) -> Bool {
 fn Route.rank_of(self, part: Str) -> Int {
   claim result == @rank(part)
 
-  at = @takers.position(part) else panic("a row's parts were reached")
-  @components.labels[@rows.size + at]
+  @components.labels[@nodes().of_part(part)]
 }
 
 // Returns the rows that lead from this one back to itself, or none if it's on no circle. A row is
@@ -297,6 +169,6 @@ pub fn Route.circle_through(self, index: Size) -> List<Row>? {
     return none
   }
 
-  nodes = @components.members(@components.labels[index])
-  nodes.filter(node => node < @rows.size).sorted().map(node => @rows[node])
+  members = @components.members(@components.labels[index])
+  members.filter(node => @nodes().is_row(node)).sorted().map(node => @rows[node])
 }

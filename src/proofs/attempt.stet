@@ -3,7 +3,7 @@ part of attempt
 
 // A row that's not on the route lacks a part that the job never comes to, or repeats one that is.
 proof fn no_other_row_has_a_set(supplier: Catalog, path: Route, books: Ledger) {
-  require is_complete(path.rows, supplier, path.serial, path.takers) and is_on_route(books, path)
+  require is_complete(path.rows, supplier, path.serial, path.reached) and is_on_route(books, path)
   require every row in path.rows { not has_set(books, row) }
   claim every row in supplier.rows {
     if row.serials.fit(path.serial) != :outside { not has_set(books, row) }
@@ -12,7 +12,7 @@ proof fn no_other_row_has_a_set(supplier: Catalog, path: Route, books: Ledger) {
 
 // The route has every other row for these parts, unless it only repeats this one.
 proof fn only_way_is_undisputed(supplier: Catalog, path: Route, row: Row) {
-  require is_complete(path.rows, supplier, path.serial, path.takers) and path.is_only_way(row)
+  require is_complete(path.rows, supplier, path.serial, path.reached) and path.is_only_way(row)
   require is_within(path.serial, row.serials) and not row.is_unsure
   claim is_undisputed(supplier, row, path.serial)
 }
