@@ -1,13 +1,25 @@
 # renumber
 
-Rewrites parts lists from old workshop manuals into numbers that can be ordered today. It follows a
-supplier's replacement table by each vehicle's serial number, and writes what to order with the
-trail behind it. If a trail is circular or uncertain, it flags the old number and doesn't guess.
+Old workshop manuals list part numbers that can no longer be ordered. renumber reads a list of jobs and
+a supplier's table of replacements, and tells you what to order today for each vehicle, with the trail
+of replacements behind it. If a trail is circular or uncertain, it flags the old number and doesn't guess.
 
-    stet build -o tmp/renumber
-    tmp/renumber examples/table.csv examples/jobs.txt
+## A first order
+Build the program, and look at the first rows of the sample table:
 
-With no job file, it reads standard input, and writes each job as soon as the next one starts:
+    $ stet build -o tmp/renumber
+    $ head -7 examples/table.csv
+    part,replaced_by,needs,first_serial,last_serial,pack,unsure,note
+    WP-100,WP-200,HA-7 + 4 x BT-8,,FJ40-49999,,,early block
+    WP-100,WP-200,,FJ40-50000,,,,
+    WP-200,WP-300,,,,,,
+    WP-300,,,,,1,,Water pump
+    HA-7,,,,,1,,Hose adapter
+    BT-8,,,,,10,,Bolt M8
+
+They say that the pump WP-100 became WP-200, which needs an adapter and four bolts on an early vehicle,
+and that WP-200 became WP-300. The last three rows put parts on sale, with the bolts in packs of ten.
+Now ask for the old pump on an early ute, and for a number that the table doesn't have:
 
     $ printf 'job Ute\nserial FJ40-41200\nWP-100\nZZ-9\n' | tmp/renumber examples/table.csv
     JOB    Ute, serial FJ40-41200
@@ -26,33 +38,30 @@ With no job file, it reads standard input, and writes each job as soon as the ne
 
     renumber: 1 line flagged
 
-It exits with 0 if everything can be ordered, 1 if a line is flagged, 2 for a bad table, file or
-option, and 3 if output was lost or the new shelf list can't be written. examples/orders.txt shows
-kits, split parts and a circle too.
+Each job is written as soon as the next one starts. The jobs can also come from a file, as in
+`tmp/renumber examples/table.csv examples/jobs.txt`. That prints examples/orders.txt, which also shows a
+kit, a part that became several, and a circle.
 
-## The job list
+The program exits with 0 if everything can be ordered, 1 if a line is flagged, 2 for a bad table, file or
+option, and 3 if output was lost or the new shelf list can't be written.
+
+## Writing a job list
 
     job Station ute
     serial FJ40-41200
     WP-100      # one water pump
     8 x BT-8
 
-The `serial` line comes straight after the `job` line. Leave it out if you don't know the serial,
-and only the parts that depend on it are flagged. A serial is a number, which may have a series such
-as FJ40 before it. Put a hyphen between them, in the table too. Put a space and a `#` before a
-description.
+Leave a blank line before each `job` line, so that a typo in it is noticed. Put a space and a `#` before
+a description.
 
-Leave a blank line before each `job` line, so that a typo in it is noticed. In a job whose serial would
-otherwise be used, a part line is *suspect* when all of these hold:
-- It's the first line after a blank line, not counting lines that are only a comment.
-- It can't be read, or its number is nowhere in the table's `part` column, alone or in a kit.
-- Its job has other part lines, readable or not, both above and below it.
+The `serial` line comes straight after the `job` line. A serial is a number, which may have a series such
+as FJ40 before it. Put a hyphen between them, in the table too. If you don't know the serial, leave the
+line out, and only the parts that depend on it are flagged.
 
-Its flag says that it may be a mistyped job line, and the whole job's serial is then unknown.
-
-## The table
-It's a CSV file with these eight headings, in any order. Other columns are ignored. Each row either
-replaces parts or puts one on sale.
+## Writing the table
+The table is a CSV file with these eight headings, in any order. Other columns are ignored. Each row
+either replaces parts or puts one on sale.
 
 | part | replaced_by | needs | first_serial | last_serial | pack | unsure | note |
 |-|-|-|-|-|-|-|-|
@@ -63,26 +72,17 @@ replaces parts or puts one on sale.
 | BT-8 | | | | | 10 | | on sale in tens |
 | HA-7 | | | | | 1 | | on sale singly |
 
-A serial range includes both ends, and an empty end is open. Only a part with a `pack` row can be
-ordered. A table with a mistake in it is refused, with the line of each. NOTES.md has the finer rules.
-
-Only a plus joins parts. In `part`, `replaced_by` and `needs`, a number that has a word with no letter or
-digit, such as `C / D`, is a mistake. So is a line break, unless, spaces aside, it's beside a plus or at
-either end of the cell.
-
-If any range has a separator (a hyphen, a space or a slash) after a series, a first_serial or last_serial
-that just adds digits to that series, with no separator before its number, is a mistake. Case, and
-separators within the series, don't matter. So either HZJ-100 or HZJ105-100 refuses the row with
-HZJ10549999, but A-100 doesn't refuse AB49999.
-
-A quoted note may have several lines. But two stray quotes can join rows, so a row is refused if two or
-more of its lines each have as many commas as a row needs, which is seven for eight columns. Every
-comma counts, even in a properly quoted note.
+A plus joins the parts in a cell. A serial range includes both ends, and an empty end is open. Only a
+part with a `pack` row can be ordered.
 
 ## One order for all the jobs
-With `--total`, each job is worked out alone as usual, but has NEED lines, in pieces, in place of its
-ORDER lines. A TOTAL block then adds them up, and rounds up to packs once. Parts from different jobs
-never make a kit. The other two options also turn on `--total`.
+Three options make one order for the whole list:
+- `--total` works out each job alone, and writes NEED lines, in pieces, in place of its ORDER lines. A
+  TOTAL block then adds them up, and rounds up to packs once. Parts from different jobs never make a kit.
+- `--shelf FILE` does the same, but first uses the stock that FILE lists.
+- `--new-shelf FILE` makes a total too, and then writes next week's shelf list, even if lines were flagged.
+
+With two bolts on the shelf, and two jobs that need nine, one pack is enough:
 
     $ printf '2 x BT-8  # bin 4\n' > tmp/shelf.txt
     $ printf 'job Ute\n4 x BT-8\njob Truck\n5 x BT-8\n' |
@@ -102,42 +102,56 @@ never make a kit. The other two options also turn on `--total`.
     $ cat tmp/next.txt
     3 x BT-8  # bin 4
 
-`left` is what stays on the shelf before the order arrives. Flagged lines are left out, and the heading
-says how many. If the job list can't be read to its end, or a part's total passes 2^63 - 1, there's no
-TOTAL block, and it exits with 2.
+`left` is what stays on the shelf before the order arrives. Flagged lines are left out of the total, and
+its heading says how many.
 
-`--shelf FILE` lists what you have, in pieces, as a job's part lines are written. A quantity may be 0,
-lines for the same number add up, and the table needn't know the number. Stock is never flagged, split,
-made into a kit or taken out of one. A list with an unreadable line, a count past 2^63 - 1, or a `job`
-or `serial` line is refused, with the line of each.
+A shelf list counts pieces, and is written like a job's part lines. A count may be 0, lines for the same
+number add up, and the table needn't know the number. Stock is never flagged, split, made into a kit or
+taken out of one.
 
-`--new-shelf FILE` writes next week's list, after the whole TOTAL block, flags or not. It has all that
-you didn't use and the packs' leftovers, by part number, with each number's first description. If FILE
-already exists, the run is refused before any output. The list is written whole or not at all.
-
-A second `--shelf` or `--new-shelf` is refused, even for the same file. Nothing is written, and it exits
-with 2.
+The new list has all that you didn't use and the packs' leftovers, by part number, with each number's
+first description. It's written whole or not at all. If its file already exists, the run is refused
+before any output.
 
 ### Stock with an old number
+If BT-7 has simply changed to BT-9, the shelf's BT-7 counts as BT-9, on the new shelf list too. The total
+tells you so with a line such as `LABEL  6 x BT-7 as BT-9`, whether or not a job needs the part, unless
+the count is 0. LABEL lines are in order of old number, and don't change the exit code.
+
 A number has *simply changed* if some row replaces a single piece of it, and all such rows give just one
-piece of the same other number, with no companions. Kits don't count either way. `--shelf` follows
-simple changes as far as they go. If they end at a number that's on sale, the old number's lines count
-as lines for that one, on the new shelf list too. Any other stock keeps its own number.
+piece of the same other number, with no companions. Kits don't count either way. Stock follows simple
+changes as far as they go, provided that they end at a number that's on sale. Any other stock keeps its
+own number. Since any job may be given the stock, it never follows a change that's marked unsure, or whose
+rows all have serial ranges. NOTES.md says where it then stops.
 
-    TOTAL  1 job
-    LABEL  6 x BT-7 as BT-9
-    SHELF  4 x BT-9  (2 left)  # Bolt M8
+## Slips that it catches
+**A mistyped job line** would give one vehicle's serial to the next one's parts. So in a job whose serial
+would otherwise be used, a part line is *suspect* when all of these hold:
+- It's the first line after a blank line, not counting lines that are only a comment.
+- It can't be read, or its number is nowhere in the table's `part` column, alone or in a kit.
+- Its job has other part lines, readable or not, both above and below it.
 
-Each old number that's counted this way gets a LABEL line with its whole count, unless that's 0, whether
-or not a job needs it. LABEL lines are in order of old number, and don't change the exit code.
+Its flag says that it may be a mistyped job line, and the whole job's serial is then unknown.
 
-Any job may be given the stock, so it never follows a change that's marked unsure, or whose rows all have
-serial ranges. NOTES.md says where it then stops.
+**A table with a mistake** is refused, with the line of each. These three are easy to miss:
+- A part number in `part`, `replaced_by` or `needs` can't have a word with no letter or digit, as `C / D`
+  does. A line break in those cells has to be beside a plus or at either end, not counting spaces.
+- If any range has a separator (a hyphen, a space or a slash) after a series, no serial in the table can
+  run digits straight on from that series. Case, and separators within the series, don't matter. So either
+  HZJ-100 or HZJ105-100 refuses the row with HZJ10549999, but A-100 doesn't refuse AB49999.
+- A quoted note may have several lines, but two stray quotes can join rows. So a row is refused if two or
+  more of its lines each have as many commas as a row needs, which is seven for eight columns. Every
+  comma counts, even in a properly quoted note.
+
+**A shelf list** is refused, with the line of each mistake, if it has an unreadable line, a count past
+2^63 - 1, or a `job` or `serial` line. A second `--shelf` or `--new-shelf` is refused before anything is
+written, even if it names the same file.
+
+NOTES.md has the finer rules.
 
 ## Limits
-- A mistyped job line goes unnoticed as such if it has neither a blank line before it nor a `serial`
-  line after it. So does one that's commented out and has no `serial` line after it.
-- So does one with no `serial` line after it, if the job above it has no part lines.
+- A mistyped job line that has no `serial` line after it goes unnoticed as such if there's no blank line
+  before it, if it's commented out, or if the job above it has no part lines.
 - A row with a misspelled series, such as JF40, or a first_serial of `from 100`, may be taken to be for
   another model.
 - Where the table gives a series no separator, it ends at its last letter. So FJ4041200 and FJ40041200
@@ -153,18 +167,24 @@ serial ranges. NOTES.md says where it then stops.
 - A run that's killed as it saves the new shelf list may leave a hidden, unfinished file beside it.
 - On a disk that has neither hard links nor a rename that refuses a taken name, as with some shared
   folders, a file that another program makes just as the new shelf list is saved could be replaced.
+- If the job list can't be read to its end, or a part's total passes 2^63 - 1, there's no TOTAL block,
+  and the program exits with 2.
+- Kits that are deeply tangled are slow. If some twenty share a part, and each gives the parts of all
+  the larger ones, a job takes minutes or more.
+- The table and the shelf are held in memory, along with one job at a time and a total for each part.
 
 ## What's proved and what's tested
-The proofs cover three calculations: a job's orders and flags, the labels, and the total. What's around
-them is only tested: reading the files, passing on each shelf line and each job just once, and writing
-the results. So a misread serial or a missed `job` line can still get you a wrong part, as Limits says.
-The proofs don't say that a run finishes.
+A proof holds for every input, while a test tries only some. The proofs cover three calculations: a job's
+orders and flags, the labels, and the total. Reading the files, passing on each shelf line and each job
+just once, and writing the results are only tested. So a misread serial or a missed `job` line can still
+get you a wrong part, as Limits says. The proofs don't say that a run finishes.
 
+### Proved
 Below, a row "might be for" a vehicle unless the job's serial rules it out. A serial rules out no row if
 it counts as unknown, or if its job has a suspect line. Nor does it rule out a row whose series could be
 its own, written another way. Spotting such a series is only tested.
 
-Proved, for any table and job:
+These hold for any table and job:
 - Every replacement is one of the table's rows, with its range and its companions intact. None is
   used outside its serial range, or if it's marked unsure.
 - A job with a suspect line gets no replacement that has a serial range. Noticing the blank line
@@ -184,14 +204,14 @@ Proved, for any table and job:
 - A line is filled if its number is on sale and no row that might be for the vehicle replaces it,
   alone or in a kit, unless the job's quantities of it add up to more than 2^63 - 1.
 
-Proved, for the labels from any table and shelf:
+These hold for the labels from any table and shelf:
 - Relabelling loses no piece and adds none. Each number has what its own lines list, less what's
   labelled as another number, plus what's labelled as it. So no stock changes number without a label.
 - A label has its old number's whole count, which is never 0.
 - A label's new number is on sale, and is reached only by simple changes that are sure and hold for
   every serial. It has no further change of that kind.
 
-Proved, for the total of any jobs and relabelled shelf:
+These hold for the total of any jobs and relabelled shelf:
 - Adding a job raises each part's total by just what its unflagged lines need.
 - For every part, the relabelled shelf plus what's ordered equals its total plus the new shelf.
 - As much as possible is taken from the shelf, never more than it has, and `left` is the rest.
@@ -199,49 +219,38 @@ Proved, for the total of any jobs and relabelled shelf:
   states the true need and leftovers.
 - A total is refused as too large if some part's passes 2^63 - 1, and not otherwise.
 
-Also proved:
+Two things are proved outside those calculations:
 - The program changes no file except by saving a new one, after the total has been written. That save
   refuses a name that's taken, though Limits has an exception for some disks.
 - Once a part line has been read as a number and a quantity, it stays in its job. The next job starts
   with no serial and no lines. That no line is skipped, that an unreadable one is flagged, and that a
   `job` line is recognized are only tested.
 
-Checked on every run: if a job's trails are in doubt, some line is flagged, or else the program stops.
+One more rule is checked on every run: if a job's trails are in doubt, some line is flagged, or else the
+program stops.
 
-Only tested, by examples and on made-up tables and jobs. Those have plain serials, one series or
-several, and vehicles from a series that the table doesn't know.
-- That an old number is flagged only for good cause. Without kits, orders and flags are compared with
-  a plain model. With kits, a line that can't come to a doubt has to be ordered, and a line with a dead
-  end of its own can't change what the others get.
-- That a flag's trail and reason are true of the table. For a short kit, only examples check that
-  it's short, and NOTES.md has a rare case where it may not look so.
-- Which kits are made up, and flagging different kits that compete for a part. Where no rows compete
-  or wait for one another, the kits are compared with a plain model.
-- That a serial with no separator, or with another word beside its series, changes no order
-  except by flagging it or getting the table refused. For a job's serial, the table has to have its
-  true series. For a table's, the job mustn't be in the series that it's misread as.
-- Which rows are refused for a serial that lacks a separator, against a plain model.
-- That a cell is refused if it has a stray mark or a line break in place of a plus.
-- That invisible marks in a job or shelf list change no answer, and that a page break ends a line.
-- That a second `--shelf` or `--new-shelf` is refused.
-- Which lines are marked as suspect, against a plain model.
-- That a table with stray quotes in its notes is either refused or has all of its rows.
-- The lines and steps that are printed under each order.
-- That each job in a list gets what it would get alone, and is written when the next one starts.
-- That the three options change no job's needs, trails or flags. Three weeks' totals and shelf lists
-  are compared with a plain model.
-- That all the stock that should be relabelled is, and that none is if its changes lead on, by a row
-  that it can't follow, to a circle or a number that isn't on sale. Both are compared with a plain model.
-- That a job gets the same order for a relabelled number as for its new one, unless it's flagged, in
-  tables without kits.
-- That the new shelf list reads back as it was meant, and is whole or missing after a kill, a power cut
-  or a failing disk.
-- Reading the table, the jobs and the shelf list, and printing.
+### Only tested
+The tests use examples, and made-up tables and jobs with plain serials, several series and unknown ones.
+Many compare the program with a plain model, which is a slow and simple version of a rule.
 
-Scripts run a table of 250,000 rows with 50,000 jobs, a shelf list of 100,000 lines, and a trail of
-100,000 steps with each of its numbers on the shelf. The table and the shelf are held in memory, with one
-job at a time and one total for each part. No test measures memory. By hand, a total took 14 MB for
-30,000 jobs and for 3,000,000.
+**Flags and kits.** Beyond what's proved above, only tests show that an old number is flagged for good
+cause, that a flag's reason is true, and that the right lines and steps are printed under each order and
+flag. The same goes for which kits are made up, and for flagging kits that compete. A model checks the
+orders where there are no kits, or where no rows compete or wait for one another. Only examples check that
+a kit which is flagged as short really is, and NOTES.md has a rare case where it may not look so.
 
-Kits that are deeply tangled are slow: if some twenty share a part, and each gives the parts of all
-the larger ones, a job takes minutes or more.
+**Slips.** Tests show that the slips above are caught, that invisible marks change no answer, and that a
+page break ends a line. They also show that a serial with no separator, or with another word beside its
+series, changes an order only by flagging it or getting the table refused. For a job's serial, that needs
+the table to have its true series. For a table's, the job mustn't be in the series that it's misread as.
+
+**Several jobs.** Tests show that each job gets what it would get alone, that it's written when the next
+one starts, and that the three options change none of its needs, trails or flags.
+
+**The shelf.** Models check that just the right stock is relabelled, and check three weeks of totals and
+shelf lists. In tables without kits, tests show that a job gets the same order for a relabelled number as
+for its new one, unless it's flagged. They also show that the new shelf list reads back as it was meant,
+and is whole or missing after a kill, a power cut or a failing disk.
+
+**Size.** Scripts run a table of 250,000 rows with 50,000 jobs, a shelf list of 100,000 lines, and a trail
+of 100,000 steps. No test measures memory. By hand, a total took 14 MB for 30,000 jobs and for 3,000,000.
