@@ -1,36 +1,40 @@
 # Notes
 
 ## Rules that must always hold
-1. I'm never given a replacement that's meant for other serial numbers.
+1. I'm never given a replacement that's meant for other serial numbers. So a job whose serial is in
+   doubt, as it is with a suspect line, gets none that depends on a serial.
 2. A replacement never comes without the adapters and other companions that it needs.
-3. What I order covers what the job needs: nothing is lost, nothing is added, and I'm told what will
-   be left over from each pack. With a total, that's all the jobs' needs, less what's on the shelf.
+3. What I order covers what's needed: nothing is lost, nothing is added, no pack is one that I could do
+   without, and I'm told what will be left over. With a total, I never take more than the shelf has, and
+   for every part the relabelled shelf plus what I order equals what the unflagged lines need plus the
+   new shelf.
 4. Every number that I'm told to order is on sale today, and hasn't been replaced for my vehicle.
 5. If a trail is circular or uncertain, my old number is flagged, and nothing is ordered for it.
-6. One job never changes what another needs, or its order if there's no total. Only one is held at a
-   time, and memory doesn't grow with the number of jobs.
-7. A job with a suspect line never gets a replacement that depends on a serial.
-8. Whatever its notes hold, a table is either refused or has every row that I wrote, except as
-   README.md says of stray quotes under Limits.
-9. Relabelling loses no piece and adds none. For every part, the relabelled shelf plus what I order
-   equals what the unflagged lines need plus the new shelf.
-10. I never take more than the shelf has, or order a pack that I could do without.
-11. `--total`, `--shelf` and `--new-shelf` never change what a job needs or what's flagged, and never
-    overwrite a file.
-12. No stock changes its number without a LABEL line that says so.
-13. If my table writes a series both with a separator after it and without, it's refused, whatever
-    the order of its rows. README.md says just which rows, and has a limit on misplaced separators.
-14. In a job or shelf list, the invisible marks that are listed below never change an answer, and a
+6. Neither another job nor `--total`, `--shelf` or `--new-shelf` ever changes what a job needs or what's
+   flagged. Without a total, no job changes another's order.
+7. Only one job is held at a time, and memory doesn't grow with the number of jobs.
+8. Relabelling loses no piece and adds none, and no stock changes its number without a LABEL line.
+9. Every shelf list that I name is counted, or the run is refused.
+10. No file is ever overwritten.
+11. Whatever its notes hold, a table is either refused or has every row that I wrote, except as
+    README.md says of stray quotes under Limits.
+12. If my table writes a series both with a separator after it and without, it's refused, whatever
+    the order of its rows. README.md says just which rows, and gives the limits.
+13. In a job or shelf list, the invisible marks that are listed below never change an answer, and a
     page break never hides a line.
-15. Every shelf list that I name is counted, or the run is refused.
 
 ## Other rules
+
+### Replacements
 - A replacement that covers the vehicle is followed even if the old part is still on sale. If none
   covers it, an old part that's on sale is ordered as it is.
-- Companions from every step of a trail are ordered, and are themselves replaced if they're old.
-- A companion that the job also lists counts twice, and the trail shows both.
-- A job's lines are pooled before kits and packs are made up. Leftovers don't pass to the next job.
-  With a total, kits are still made up for each job alone, but packs are made up once.
+- Companions from every step of a trail are ordered, and are themselves replaced if they're old. One
+  that the job also lists counts twice, and the trail shows both.
+- If two rows for a part both cover a vehicle and disagree, neither wins, and the part is flagged. If
+  they say the same thing and both surely cover it, they count as one.
+
+### Kits
+- A job's lines are pooled before kits and packs are made up.
 - A kit isn't ordered for a job that needs only some of it. A part that comes no other way is flagged,
   and the flag names the kit. To have the kit ordered anyway, give that part a row of its own.
 - Whole kits come before single replacements, and a kit of more pieces comes before one of fewer.
@@ -41,6 +45,8 @@
   `B + X -> K2`, a job for A and B gets one kit, and the order of the table's rows decides which. Among
   such rows a kit can also be missed. That order also decides, of three kits that compete in a chain,
   which two are flagged as rivals.
+
+### Flags
 - A line is flagged whole, and so is every other line that leads to the same doubt. A flagged line
   gives nothing to a kit, so the kit's other parts are replaced singly or flagged in turn.
 - Lines that come to a doubt with no kit on the way are set aside first, so they never put a kit in
@@ -50,54 +56,61 @@
 - A row that's unsure, or is on a circle, only flags a job that would use that row.
 - A circle flags a job even if it has too few pieces to go round. With `K -> A` and `A + 2 x B -> K`,
   K is replaced in a job with no B, but flagged beside one B.
-- If two rows for a part both cover a vehicle and disagree, neither wins, and the part is flagged.
-- Rows that say the same thing for overlapping ranges count as one, if both surely cover the vehicle.
-- A `serial` line is optional, and the table needn't list its series.
-- A serial is treated as unknown if no range in the table has its series, or if it has no separator
-  and may be in a longer series that the table has, as HJ4712345 may be in HJ47 or HJ 47.
-- A plain serial can't be compared with a range in a series, nor the other way round, so a part that
-  depends on that is flagged.
-- Nor can two series be compared if one is the other with more words, as FJ40 and FJ40-4O are, or
-  with a number added to its last letter, as FJ and FJ40 are.
+- A part line that can't be read is flagged, and the rest of its job goes ahead.
+- A quantity that comes to more than 2^63 - 1 in one job is flagged.
+
+### Serials
+- A serial is treated as unknown if no range in the table has its series. Only the parts that depend on
+  it are flagged.
+- A part is flagged if it depends on a range that can't be compared with the job's serial. That's so if
+  just one of them has a series, if one series is the other with more words, as FJ40 and FJ40-4O are, or
+  if it's the other with a number added to its last letter, as FJ and FJ40 are.
 - A `serial` line anywhere but first in its job is flagged, and that job's serial is then unknown,
-  since a `job` line may have been lost. Lines before the first `job` line are a job with no name.
-- A job has no suspect line if its serial is missing, unreadable, misplaced or treated as unknown.
+  since a `job` line may have been lost.
+- A serial isn't read if it may have a space between its thousands, as FJ40-41 200 may, or if it ends in
+  a letter, as 24100001A does. A VIN isn't decoded: the digits after its last letter are its number.
+- Leading zeros don't matter in a serial's number.
+
+### Part numbers
+- Part numbers are ASCII, with no plus, comma or semicolon. Case and repeated spaces don't matter in
+  them, but hyphens and leading zeros do.
+- No word of a part number begins with #, and a table that has such a number is refused.
+
+### Lines of job and shelf lists
 - A job or shelf list's lines may end with LF, CR LF, a CR alone, a word processor's soft line break or
   a form feed. So a form feed straight after a line end makes a blank line, which has its own number.
 - In a job or shelf list, any kind of space is a space, and these invisible marks are ignored: U+034F,
   U+061C, U+180B to U+180F, U+200B to U+200F, U+202A to U+202E, U+2060 to U+206F, U+FE00 to U+FE0F,
   U+FEFF, and U+E0000 to U+E0FFF. A soft hyphen may stand for a real one, so a number or a serial that
   has one can't be read.
-- A part line that can't be read is flagged, and the rest of its job goes ahead.
-- Part numbers are ASCII, with no plus, comma or semicolon. Case and repeated spaces don't matter in
-  them, but hyphens and leading zeros do. In a serial, leading zeros don't matter.
-- No word of a part number begins with #, and a table that has such a number is refused.
-- In a table's `part`, `replaced_by` and `needs`, a form feed counts as a line break.
+- Lines before the first `job` line are a job with no name.
+
+### Mistakes in the table
+- A table that spells a series in two ways, such as FJ40 and FJ-40, is refused.
+- A part has one pack size, and a table that gives it two is refused.
 - A `part` or `replaced_by` cell that only looks empty, as with a no-break space, gets its row refused,
   unless the whole row is blank.
-- A serial that may have a space between its thousands, such as FJ40-41 200, isn't read.
-- Nor is one that ends in a letter, such as 24100001A. A VIN isn't decoded: all the digits after its
-  last letter are taken as its number.
-- The table and the job list have the formats that README.md gives.
-- A table that spells a series in two ways, such as FJ40 and FJ-40, is refused.
-- The check for stray quotes covers the headings too, and takes a CR alone for the end of a line.
-- It also refuses a cell whose last line has a comma for each cell before it, if an earlier line has
-  one for each cell after it. So a properly quoted note of several lines in a middle column may be
-  refused.
-- A part has one pack size, and a table that gives it two is refused.
-- A quantity that comes to more than 2^63 - 1 in one job is flagged.
+- In a table's `part`, `replaced_by` and `needs`, a form feed counts as a line break.
+- The check for stray quotes covers the headings too, and takes a CR alone for the end of a line. It
+  also refuses a cell whose last line has a comma for each cell before it, if an earlier line has one
+  for each cell after it. So a properly quoted note of several lines in a middle column may be refused.
+
+### Output and totals
 - Orders are listed by part number, and then flags by line. An order's trail shows the whole job's
   quantities at each step, and a flag's shows the table's rows as they're written.
-- If a part's total passes 2^63 - 1, every job is still written, but there's no TOTAL block and no new
-  shelf list. That's so even if the shelf would have brought the order below it.
 - The TOTAL heading counts every job that's written, even one with no parts, and every FLAG line. Its
   numbers have no commas.
-- Stock follows a simple change only if one of its rows has no serial range, and none is unsure. Ranges
-  that meet, such as up to 99 and from 100, don't add up to every vehicle.
+- If a part's total is too large, every job is still written, but no new shelf list is. That's so even
+  if the shelf would have brought the order below the limit.
+
+### Stock with an old number
+- For stock, ranges that meet, such as up to 99 and from 100, don't add up to every vehicle.
 - Where simple changes end at a number on sale, but stock can't follow them all, it counts under the
   number before the first that it can't follow. If that one isn't on sale, it keeps its own.
 - Stock whose simple changes go round in a circle, or lead into one, keeps its own number.
 - Stock is relabelled even if its old number is still on sale, or a job's line for it is flagged.
+
+### Shelf lists
 - Where a number's lines on the shelf list add up to more than 2^63 - 1, each line that doesn't fit is
   reported, under the number that it counts as.
 - A number's description comes from the first of its shelf lines that has one, even a line for 0. A
