@@ -41,10 +41,7 @@ fn index_rows(rows: [Row], reached: Set<PartNumber>) -> List<List<Int>> {
 
   var takers = List.filled(reached.size, List<Int>())
   for index, row in rows {
-    invariant every done in 0..index { is_indexed(takers, reached, rows[done], done) }
-
     for part, _ in row.old_parts {
-      invariant every done in 0..index { is_indexed(takers, reached, rows[done], done) }
       invariant every taken, _ in row.old_parts {
         _rest.has(taken) or is_taker(takers, reached, taken, index)
       }
