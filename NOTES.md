@@ -19,7 +19,7 @@
 11. Whatever its notes hold, a table is either refused or has every row that I wrote, except as
     README.md says of stray quotes under Limits.
 12. If my table writes a series both with a separator after it and without, it's refused, whatever
-    the order of its rows. README.md says just which rows, and gives the limits.
+    the order of its rows. "Mistakes in the table" says just which rows, and README.md gives the limits.
 13. In a job or shelf list, the invisible marks that are listed below never change an answer, and a
     page break never hides a line.
 
@@ -90,7 +90,15 @@
 - A part has one pack size, and a table that gives it two is refused.
 - A `part` or `replaced_by` cell that only looks empty, as with a no-break space, gets its row refused,
   unless the whole row is blank.
-- In a table's `part`, `replaced_by` and `needs`, a form feed counts as a line break.
+- A part number in `part`, `replaced_by` or `needs` can't have a word with no letter or digit, as `C / D`
+  does. A line break in those cells has to be beside a plus or at either end, not counting spaces. A
+  form feed counts as a line break.
+- If any range has a separator (a hyphen, a space or a slash) after a series, no serial in the table can
+  run digits straight on from that series. Case, and separators within the series, don't matter. So either
+  HZJ-100 or HZJ105-100 refuses the row with HZJ10549999, but A-100 doesn't refuse AB49999.
+- A quoted note may have several lines, but two stray quotes can join rows. So a row is refused if two or
+  more of its lines each have as many commas as a row needs, which is seven for eight columns. Every
+  comma counts, even in a properly quoted note.
 - The check for stray quotes covers the headings too, and takes a CR alone for the end of a line. It
   also refuses a cell whose last line has a comma for each cell before it, if an earlier line has one
   for each cell after it. So a properly quoted note of several lines in a middle column may be refused.
@@ -104,11 +112,17 @@
   if the shelf would have brought the order below the limit.
 
 ### Stock with an old number
+- A number has *simply changed* if some row replaces a single piece of it, and all such rows give just
+  one piece of the same other number, with no companions. Kits don't count either way.
+- Stock follows simple changes as far as they go, provided that they end at a number that's on sale.
+  Any other stock keeps its own number.
 - For stock, ranges that meet, such as up to 99 and from 100, don't add up to every vehicle.
 - Where simple changes end at a number on sale, but stock can't follow them all, it counts under the
   number before the first that it can't follow. If that one isn't on sale, it keeps its own.
 - Stock whose simple changes go round in a circle, or lead into one, keeps its own number.
 - Stock is relabelled even if its old number is still on sale, or a job's line for it is flagged.
+- Stock gets its LABEL line whether or not a job needs it, unless its count is 0. LABEL lines are in
+  order of old number, and don't change the exit code.
 
 ### Shelf lists
 - Where a number's lines on the shelf list add up to more than 2^63 - 1, each line that doesn't fit is

@@ -114,15 +114,10 @@ first description. It's written whole or not at all. If its file already exists,
 before any output.
 
 ### Stock with an old number
-If BT-7 has simply changed to BT-9, the shelf's BT-7 counts as BT-9, on the new shelf list too. The total
-tells you so with a line such as `LABEL  6 x BT-7 as BT-9`, whether or not a job needs the part, unless
-the count is 0. LABEL lines are in order of old number, and don't change the exit code.
-
-A number has *simply changed* if some row replaces a single piece of it, and all such rows give just one
-piece of the same other number, with no companions. Kits don't count either way. Stock follows simple
-changes as far as they go, provided that they end at a number that's on sale. Any other stock keeps its
-own number. Since any job may be given the stock, it never follows a change that's marked unsure, or whose
-rows all have serial ranges. NOTES.md says where it then stops.
+If the table simply changes BT-7 to BT-9, one piece for one with no companions, and BT-9 is on sale, then
+the shelf's BT-7 counts as BT-9, on the new shelf list too. The total tells you so with a line such as
+`LABEL  6 x BT-7 as BT-9`. Since any job may be given the stock, it never follows a change that's marked
+unsure, or whose rows all have serial ranges.
 
 ## Slips that it catches
 **A mistyped job line** would give one vehicle's serial to the next one's parts. So in a job whose serial
@@ -133,21 +128,16 @@ would otherwise be used, a part line is *suspect* when all of these hold:
 
 Its flag says that it may be a mistyped job line, and the whole job's serial is then unknown.
 
-**A table with a mistake** is refused, with the line of each. These three are easy to miss:
-- A part number in `part`, `replaced_by` or `needs` can't have a word with no letter or digit, as `C / D`
-  does. A line break in those cells has to be beside a plus or at either end, not counting spaces.
-- If any range has a separator (a hyphen, a space or a slash) after a series, no serial in the table can
-  run digits straight on from that series. Case, and separators within the series, don't matter. So either
-  HZJ-100 or HZJ105-100 refuses the row with HZJ10549999, but A-100 doesn't refuse AB49999.
-- A quoted note may have several lines, but two stray quotes can join rows. So a row is refused if two or
-  more of its lines each have as many commas as a row needs, which is seven for eight columns. Every
-  comma counts, even in a properly quoted note.
+**A table with a mistake** is refused, with the line of each. That includes parts with no plus between
+them, such as `C / D`, a serial that has lost its hyphen, such as HZJ10549999 beside HZJ105-100, and stray
+quotes that seem to join rows. A properly quoted note of several lines may be taken for those, if it has
+many commas.
 
 **A shelf list** is refused, with the line of each mistake, if it has an unreadable line, a count past
 2^63 - 1, or a `job` or `serial` line. A second `--shelf` or `--new-shelf` is refused before anything is
 written, even if it names the same file.
 
-NOTES.md has the finer rules.
+NOTES.md has the exact rules for these slips, and for kits, flags, serials and old stock.
 
 ## Limits
 - A mistyped job line that has no `serial` line after it goes unnoticed as such if there's no blank line
@@ -204,16 +194,12 @@ These hold for any table and job:
 - A line is filled if its number is on sale and no row that might be for the vehicle replaces it,
   alone or in a kit, unless the job's quantities of it add up to more than 2^63 - 1.
 
-These hold for the labels from any table and shelf:
-- Relabelling loses no piece and adds none. Each number has what its own lines list, less what's
-  labelled as another number, plus what's labelled as it. So no stock changes number without a label.
-- A label has its old number's whole count, which is never 0.
-- A label's new number is on sale, and is reached only by simple changes that are sure and hold for
-  every serial. It has no further change of that kind.
-
-These hold for the total of any jobs and relabelled shelf:
-- Adding a job raises each part's total by just what its unflagged lines need.
-- For every part, the relabelled shelf plus what's ordered equals its total plus the new shelf.
+These hold for any table, jobs and shelf:
+- Relabelling loses no piece and adds none, and no stock changes its number without a label that has its
+  whole count. A label's new number is on sale, and is reached only by simple changes that are sure and
+  hold for every serial. It has no further change of that kind.
+- Adding a job raises each part's total by just what its unflagged lines need. For every part, the
+  relabelled shelf plus what's ordered equals its total plus the new shelf.
 - As much as possible is taken from the shelf, never more than it has, and `left` is the rest.
 - With one pack fewer of any part, the jobs would be short. Each order is in its listed pack size, and
   states the true need and leftovers.
@@ -230,14 +216,9 @@ One more rule is checked on every run: if a job's trails are in doubt, some line
 program stops.
 
 ### Only tested
-The tests use examples, and made-up tables and jobs with plain serials, several series and unknown ones.
-Many compare the program with a plain model, which is a slow and simple version of a rule.
-
 **Flags and kits.** Beyond what's proved above, only tests show that an old number is flagged for good
-cause, that a flag's reason is true, and that the right lines and steps are printed under each order and
-flag. The same goes for which kits are made up, and for flagging kits that compete. A model checks the
-orders where there are no kits, or where no rows compete or wait for one another. Only examples check that
-a kit which is flagged as short really is, and NOTES.md has a rare case where it may not look so.
+cause, that the printed reasons and trails are right, and that the right kits are made up or flagged as
+competing. They use made-up tables and jobs, but only examples check that a kit is really short of parts.
 
 **Slips.** Tests show that the slips above are caught, that invisible marks change no answer, and that a
 page break ends a line. They also show that a serial with no separator, or with another word beside its
@@ -247,9 +228,9 @@ the table to have its true series. For a table's, the job mustn't be in the seri
 **Several jobs.** Tests show that each job gets what it would get alone, that it's written when the next
 one starts, and that the three options change none of its needs, trails or flags.
 
-**The shelf.** Models check that just the right stock is relabelled, and check three weeks of totals and
-shelf lists. In tables without kits, tests show that a job gets the same order for a relabelled number as
-for its new one, unless it's flagged. They also show that the new shelf list reads back as it was meant,
+**The shelf.** Which stock is relabelled, and three weeks of totals and shelf lists, are compared with a
+simple model. In tables without kits, tests show that a job gets the same order for a relabelled number
+as for its new one, unless it's flagged. They also show that the new shelf list reads back as it was meant,
 and is whole or missing after a kill, a power cut or a failing disk.
 
 **Size.** Scripts run a table of 250,000 rows with 50,000 jobs, a shelf list of 100,000 lines, and a trail
