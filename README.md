@@ -128,8 +128,8 @@ would otherwise be used, a part line is *suspect* when all of these hold:
 
 Its flag says that it may be a mistyped job line, and the whole job's serial is then unknown.
 
-**A table with a mistake** is refused, with the line of each. That includes parts with no plus between
-them, such as `C / D`, a serial that has lost its hyphen, such as HZJ10549999 beside HZJ105-100, and stray
+**A table with a mistake** is refused, with the line of each. That includes a lone mark between two
+parts, as in `C / D`, a serial that has lost its hyphen, such as HZJ10549999 beside HZJ105-100, and stray
 quotes that seem to join rows. A properly quoted note of several lines may be taken for those, if it has
 many commas.
 
